@@ -1,0 +1,115 @@
+// One round of the game: a neighbor's figure, and the knocks that have been made so far.
+import ./figure { Figure, fills, interlocks, landings }
+import ./search { can_come_first, can_complete, completion }
+
+pub type Status = open | dead_end | complete
+
+// What came of a knock. After a clash, or once the round has stopped, nothing has changed.
+pub type Reply = answered | clash | stopped
+
+pub type Round { pub readonly figure: Figure, pub readonly knocks: List<Int> }
+  // The figure can fill its bar exactly.
+  claim can_complete(@figure, [])
+  // No two answers ever land together.
+  claim interlocks(@figure, @knocks)
+  // Only the last knock can have made a dead end, so taking it back always gets out of one.
+  claim every made in 0..@knocks.size { can_complete(@figure, @knocks[..made]) }
+
+// Returns none for a figure that can't fill its bar, so that such a figure can't be played.
+pub fn Round.of(take figure: Figure) -> Round? {
+  claim (result is not none) == can_complete(figure, [])
+  claim if result is some(round) { round.figure == figure and round.knocks.is_empty() }
+
+  _ = try completion(figure, [])
+  Round { figure, knocks: [] }
+}
+
+pub fn Round.status(self) -> Status {
+  claim (result == :complete) == fills(@figure, @knocks)
+  claim (result == :dead_end) == (not can_complete(@figure, @knocks))
+
+  if completion(@figure, @knocks) is none { return :dead_end }
+  if @figure.first_gap(@knocks) is none { :complete } else { :open }
+}
+
+pub fn Round.knock(edit self, beat: Int) -> Reply {
+  require @figure.has_beat(beat)
+  claim @figure == old @figure
+  claim (result == :stopped) == (old @status() != :open)
+  claim if result != :stopped {
+    (result == :answered) == interlocks(@figure, old @knocks + [beat])
+  }
+
+  claim if result == :answered { @knocks == old @knocks + [beat] } else { @knocks == old @knocks }
+
+  if @status() != :open { return :stopped }
+  if not @figure.has_room(@knocks, beat) { return :clash }
+  @knocks.push(beat)
+  :answered
+}
+
+pub fn Round.take_back(edit self) {
+  claim @figure == old @figure
+  claim @knocks == (old @knocks)[..max(0, old @knocks.size - 1)]
+  claim can_complete(@figure, @knocks)
+
+  _ = @knocks.pop()
+}
+
+pub fn Round.start_over(edit self) {
+  claim @figure == old @figure and @knocks.is_empty()
+
+  @knocks.clear()
+}
+
+// A knock that leads on to a full bar.
+pub fn Round.hint(self) -> Int? {
+  claim (result is not none) == (@status() == :open)
+  claim if result is some(beat) {
+    @figure.has_beat(beat) and can_complete(@figure, @knocks + [beat])
+  }
+
+  if @status() != :open { return none }
+  more = try completion(@figure, @knocks)
+  proof can_come_first(@figure, @knocks, more, 0)
+  more[0]
+}
+
+// Which answer taps at this tick of the clock, counting from the first that was knocked. The ticks
+// go on past the end of the bar, and every lap is the same.
+pub fn Round.tapper(self, tick: Size) -> Size? {
+  spec beat = tick % @figure.beats
+  claim if result is some(voice) { voice < @knocks.size }
+  claim every voice, knock in @knocks { (result == voice) == @figure.lands(knock, beat) }
+
+  prove every later in 0..@knocks.size {
+    every earlier in 0..later {
+      not (@figure.lands(@knocks[earlier], beat) and @figure.lands(@knocks[later], beat))
+    }
+  } by {
+    prove @knocks == @knocks[..later] + @knocks[later..]
+    prove landings(@figure, @knocks[..later], beat) + landings(@figure, @knocks[later..], beat) <= 1
+  }
+
+  @knocks.find_where(knock => @figure.lands(knock, tick % @figure.beats))
+}
+
+// The beats on which the answer to this knock would land together with an earlier one.
+pub fn Round.clashes(self, knock: Int) -> List<Int> {
+  require @figure.has_beat(knock)
+
+  @figure.answer(knock).filter(beat => @figure.is_tapped(@knocks, beat))
+}
+
+// The empty beats that no answer can reach without a clash. A dead end may have none of these yet.
+pub fn Round.stranded(self) -> List<Int> {
+  var reachable = Set<Int>()
+  for knock in 0..@figure.beats {
+    if not @figure.has_room(@knocks, knock) { continue }
+    for beat in @figure.answer(knock) { reachable.add(beat) }
+  }
+
+  List
+    .filled_by(@figure.beats, beat => Int(beat))
+    .filter(beat => not reachable.has(beat) and not @figure.is_tapped(@knocks, beat))
+}
