@@ -98,6 +98,7 @@ pub fn Figure.has_room(self, knocks: [Int], knock: Int) -> Bool {
 
 pub fn Figure.first_gap(self, knocks: [Int]) -> Int? {
   claim if result is some(gap) { @has_beat(gap) and landings(self, knocks, gap) == 0 }
+  claim every beat in 0..(result else @beats) { landings(self, knocks, beat) > 0 }
   claim if result is none and interlocks(self, knocks) { fills(self, knocks) }
 
   for beat in 0..@beats {

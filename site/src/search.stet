@@ -12,6 +12,8 @@ pub fn completion(figure: Figure, knocks: [Int]) -> List<Int>? {
   proved require interlocks(figure, knocks)
   claim if result is some(more) { fills(figure, knocks + more) }
   claim if result is none { not can_complete(figure, knocks) }
+  claim terminates
+  decreases figure.beats - (figure.first_gap(knocks) else figure.beats)
 
   gap = figure.first_gap(knocks) else return some([])
   for knock in 0..figure.beats {
