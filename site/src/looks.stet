@@ -1,0 +1,14 @@
+// What the people and their rooms look like.
+
+pub type Hat = propeller | bun | bowler | afro | toque | turban | sailor | feather | beret | top_hat
+pub type Outfit = trousers | skirt
+pub type Furniture = plant | clock | piano | lamp | books
+
+pub table Skin | color: Literal {
+  fair         | "#f8d5b8"
+  tan          | "#e3ac7f"
+  brown        | "#b87a50"
+  dark         | "#8a5535"
+}
+
+pub data Look { hat: Hat, outfit: Outfit, skin: Skin, furniture: Furniture, wall_hue: Int }
