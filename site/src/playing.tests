@@ -1,0 +1,35 @@
+// Helpers that play the page as a person would, and read back what it shows.
+import test_tabs { BrowserTab, css }
+
+// Walks the broom to a beat, which is counted from 1, with the arrow keys.
+pub fn aim(tab: BrowserTab, beat: Int) {
+  tab.press_in(css(".stage"), "home")
+  for _ in 1..beat { tab.press("right") }
+}
+
+pub fn knock(tab: BrowserTab, beats: [Int]) {
+  for beat in beats {
+    aim(tab, beat)
+    tab.press("enter")
+  }
+}
+
+pub fn said(tab: BrowserTab) -> Text { tab.texts(css(".commentary")).join("") }
+
+// The bar as it's drawn: an answer's number, a dot for an empty beat, or ? for a stranded one.
+pub fn bar(tab: BrowserTab) -> Text {
+  var drawn = ""
+  for beat in 1..=tab.count(css(".tile")) {
+    marks = tab.texts(css(".tile[data-beat='{beat}'] text:not(.count)"))
+    drawn.add(marks.first() else ".")
+  }
+
+  drawn
+}
+
+// The beats for which something is drawn. The selector has # where the beat's number goes.
+pub fn beats_with(tab: BrowserTab, selector: Str) -> List<Int> {
+  List
+    .filled_by(36, beat => Int(beat) + 1)
+    .filter(beat => tab.count(css(selector.replace("#", "[data-beat='{beat}']"))) > 0)
+}

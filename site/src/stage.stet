@@ -1,0 +1,75 @@
+// The picture of the two rooms, which is also the control that aims the broom and knocks.
+import widgets/list_keys
+import ./bar { Bar }
+import ./game
+import ./layout { Layout, stage_height }
+import ./words
+
+const stage_id = "stage"
+const narrow_window = "(max-width: 640px)"
+
+var is_narrow = Window.matches_media(narrow_window)
+
+task follow_window {
+  loop {
+    await Window.wait_for(["resize"])
+    @is_narrow = Window.matches_media(narrow_window)
+  }
+}
+
+pub fn focus_stage() { Window.focus(stage_id) }
+
+pub view Stage() {
+  live layout = Layout { is_narrow: @is_narrow, beats: game.beats }
+
+  // A knock waits for the release, so that a finger can slide to its beat, or off to think again.
+  var pressed_by: Int? = none
+
+  fn aim(event: PointerEvent) { game.aim_at(@layout.beat_at(event.x / event.width)) }
+
+  fn press(event: PointerEvent) {
+    if event.button != 0 { return }
+    @pressed_by = event.id
+    aim(event)
+  }
+
+  fn release(event: PointerEvent) {
+    if @pressed_by != event.id { return }
+    @pressed_by = none
+    if 0.0 <= event.x <= event.width and 0.0 <= event.y <= event.height {
+      game.knock(@layout.beat_at(event.x / event.width))
+    }
+  }
+
+  <div
+    id={stage_id}
+    class="stage"
+    role="slider"
+    tabindex="0"
+    autofocus
+    aria-label="Broom"
+    aria-valuemin="1"
+    aria-valuemax={game.beats}
+    aria-valuenow={game.aim + 1}
+    aria-valuetext={words.aim_described(game.round, game.aim)}
+    on.pointerdown={press(event)}
+    on.pointermove={aim(event)}
+    on.pointerup={release(event)}
+    on.pointercancel={@pressed_by = none}
+    on.keydown={steer(event)}
+    on.keydown.enter={if not event.repeat { game.knock(game.aim) }}
+  >
+    <svg viewBox="0 0 {@layout.width()} {stage_height}" aria-hidden="true">
+      <Bar layout={@layout}/>
+    </svg>
+  </div>
+}
+
+fn steer(event: KeyEvent) {
+  if event.alt or event.ctrl or event.meta { return }
+  move = list_keys.move_for(event.key, :row) else return
+  event.prevent_default()
+  if list_keys.item_after(move, Size(game.aim), game.beats, :wrap, _ => true) is some(beat) {
+    game.aim_at(beat)
+  }
+}

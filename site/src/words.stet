@@ -1,0 +1,57 @@
+// What the game says about a round. Beats are counted from 1 here, as they are on the screen.
+import ./round { Round }
+
+// Something to say about the player's latest move, until they make another.
+pub type Remark = clash(knock: Int) | hint(beat: Int)
+
+pub fn commentary(round: Round, remark: Remark?, name: Str) -> Text {
+  match (round.status(), remark) {
+    (:complete, _) => "Every beat, once. The whole building is dancing!"
+    (:dead_end, _) => "Dead end: {dead_end_reason(round)}. Take back the last knock."
+    (:open, some(:clash(knock))) => clash_reason(round, knock)
+    (:open, some(:hint(beat))) => "{name} whispers: try beat {beat + 1}."
+    (:open, none) if round.knocks.is_empty() => "Knock on any beat, and {name} will answer."
+    (:open, none) => tally(round)
+  }
+}
+
+fn tally(round: Round) -> Text {
+  (beats, taps) = (round.figure.beats, round.figure.taps.size)
+  to_go = beats / taps - round.knocks.size
+  "{round.knocks.size * taps} of {beats} beats filled. {to_go.with_noun("knock", "knocks")} to go."
+}
+
+fn clash_reason(round: Round, knock: Int) -> Text {
+  if round.knocks.has(knock) { return "You've already knocked on beat {knock + 1}." }
+  "Two dancers would land together on {beats_named(round.clashes(knock))}. Try another beat."
+}
+
+fn dead_end_reason(round: Round) -> Text {
+  stranded = round.stranded()
+  match stranded.size {
+    0 => "more answers would fit, but every way of going on leaves a gap"
+    1..=3 => "no answer can reach {beats_named(stranded)} now"
+    else => "no answer can reach the {stranded.size} marked beats now"
+  }
+}
+
+fn beats_named(beats: [Int]) -> Text {
+  numbers = beats.sorted().map(beat => "{beat + 1}")
+  last = numbers.size - 1
+  if last == 0 { return "beat {numbers[0]}" }
+  "beats {numbers[..last].join(", ")} and {numbers[last]}"
+}
+
+// What a knock on this beat would do, for someone who can't see the stage.
+pub fn aim_described(round: Round, beat: Int) -> Text {
+  clashes = round.clashes(beat)
+  if clashes.is_empty() {
+    return "Beat {beat + 1}, would fill {beats_named(round.figure.answer(beat))}"
+  }
+
+  "Beat {beat + 1}, would clash on {beats_named(clashes)}"
+}
+
+expect beats_named([4]) == "beat 5"
+expect beats_named([7, 0]) == "beats 1 and 8"
+expect beats_named([0, 1, 2]) == "beats 1, 2 and 3"
