@@ -1,24 +1,25 @@
+import widgets/shortcuts
+import ./controls { Controls }
 import ./game
-import ./stage { Stage, focus_stage }
+import ./stage { Stage }
 import ./words
 
 view Page() {
-  <div class="page dark">
+  var listener = shortcuts.Listener()
+
+  <div
+    class="page dark"
+    on.keydown={
+      if @listener.press(event, controls.commands) is some(command) { controls.run(command) }
+    }
+  >
     <h1>"Broom and Tap Shoes"</h1>
     <main>
       <Stage/>
       <p class="commentary is-{game.status.name}" role="status">
         {words.commentary(game.round, game.remark, game.neighbor.name)}
       </p>
-      <div class="row" on.click={focus_stage()}>
-        <button disabled={game.round.knocks.is_empty()} on.click={game.take_back()}>
-          "Take back"
-        </button>
-        <button disabled={game.round.knocks.is_empty()} on.click={game.start_over()}>
-          "Start over"
-        </button>
-        <button disabled={game.status != :open} on.click={game.ask_for_hint()}>"Hint"</button>
-      </div>
+      <Controls/>
     </main>
   </div>
 }

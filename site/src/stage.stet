@@ -3,6 +3,8 @@ import widgets/list_keys
 import ./bar { Bar }
 import ./game
 import ./layout { Layout, stage_height }
+import ./plaster { Plaster }
+import ./tempo
 import ./words
 
 const stage_id = "stage"
@@ -58,9 +60,11 @@ pub view Stage() {
     on.pointercancel={@pressed_by = none}
     on.keydown={steer(event)}
     on.keydown.enter={if not event.repeat { game.knock(game.aim) }}
+    on.keydown.space.prevent={if not event.repeat { tempo.knock_now() }}
   >
     <svg viewBox="0 0 {@layout.width()} {stage_height}" aria-hidden="true">
       <Bar layout={@layout}/>
+      <Plaster layout={@layout}/>
     </svg>
   </div>
 }

@@ -1,0 +1,29 @@
+.controls {
+  display: flex;
+  flex-wrap: wrap;
+  gap: 8px;
+  align-items: center;
+}
+
+.controls > button { min-height: 44px }
+.primary { min-width: 10rem }
+.segmented { margin-inline-start: auto }
+
+.urged {
+  background: var(--cream);
+  color: var(--ink);
+}
+
+@media (max-width: 640px) {
+  .controls > button {
+    flex: 1;
+    padding-inline: 8px;
+  }
+
+  .controls > .primary {
+    flex-basis: 100%;
+    min-height: 52px;
+  }
+
+  .segmented { margin-inline: auto }
+}

@@ -1,0 +1,53 @@
+// The buttons under the stage, and the keys that do the same things.
+import icons { Icon }
+import widgets/shortcuts
+import ./game
+import ./stage { focus_stage }
+import ./tempo
+import ./timing { Pace }
+
+pub type Command = take_back | start_over | hint | pause
+
+pub const commands: List<shortcuts.Command<Command>> = [
+  shortcuts.Command { id: Command.take_back, label: "Take back the last knock", keys: "z" },
+  shortcuts.Command { id: Command.start_over, label: "Start over", keys: "r" },
+  shortcuts.Command { id: Command.hint, label: "Ask for a hint", keys: "h" },
+  shortcuts.Command { id: Command.pause, label: "Stop or start the light", keys: "p" },
+]
+
+pub fn run(command: Command) {
+  match command {
+    :take_back => game.take_back()
+    :start_over => game.start_over()
+    :hint => game.ask_for_hint()
+    :pause => tempo.set_pace(if tempo.is_moving { :still } else { :lively })
+  }
+}
+
+// A click hands the focus back to the stage, so that the next Space knocks, and doesn't press the
+// same button again.
+pub view Controls() {
+  live is_empty = game.round.knocks.is_empty()
+
+  <div class="controls" on.click={focus_stage()}>
+    <button class="primary" disabled={game.status != :open} on.click={tempo.knock_now()}>
+      "Knock now"
+    </button>
+    <button class.urged={game.status == :dead_end} disabled={@is_empty} on.click={run(:take_back)}>
+      <Icon name={icons.undo_2}/>"Take back"
+    </button>
+    <button disabled={@is_empty} on.click={run(:start_over)}>
+      <Icon name={icons.rotate_ccw}/>"Start over"
+    </button>
+    <button disabled={game.status != :open} on.click={run(:hint)}>
+      <Icon name={icons.lightbulb}/>"Hint"
+    </button>
+    <div class="segmented" role="group" aria-label="Pace">
+      for pace in Pace.all {
+        <button aria-pressed={pace == tempo.pace} on.click={tempo.set_pace(pace)}>
+          {pace.label}
+        </button>
+      }
+    </div>
+  </div>
+}

@@ -1,0 +1,34 @@
+// The light that runs along the bar, and how fast it goes.
+import ./game
+import ./timing { Pace, advanced, beat_under }
+
+pub var pace = if Window.matches_media("(prefers-reduced-motion: reduce)") {
+  Pace.still
+} else {
+  Pace.lively
+}
+
+pub var position = 0.0
+pub live is_moving = @pace != :still
+pub live lit_beat = beat_under(@position, game.beats)
+
+task keep_time {
+  run while @is_moving
+
+  var last_frame = await Window.next_frame()
+  loop {
+    now = await Window.next_frame()
+
+    // A hidden tab gets no frames, and the light shouldn't leap when it's shown again.
+    seconds = min(now - last_frame, 100.0) / 1000.0
+    last_frame = now
+    @position = advanced(@position, game.beats, @pace, seconds)
+  }
+}
+
+pub fn set_pace(chosen: Pace) { @pace = chosen }
+
+// While everything is still there's no light, so the knock goes where the broom is.
+pub fn knock_now() {
+  game.knock(if @is_moving { @lit_beat } else { game.aim })
+}
