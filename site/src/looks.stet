@@ -1,6 +1,18 @@
 // What the people and their rooms look like.
 
-pub type Hat = propeller | bun | bowler | afro | toque | turban | sailor | feather | beret | top_hat
+pub type Hat =
+  | propeller
+  | bun
+  | bowler
+  | afro
+  | toque
+  | turban
+  | sailor
+  | feather
+  | beret
+  | top_hat
+  | nightcap
+
 pub type Outfit = trousers | skirt
 pub type Furniture = plant | clock | piano | lamp | books
 
@@ -12,3 +24,11 @@ pub table Skin | color: Literal {
 }
 
 pub data Look { hat: Hat, outfit: Outfit, skin: Skin, furniture: Furniture, wall_hue: Int }
+
+pub const player = Look {
+  hat: :nightcap,
+  outfit: :trousers,
+  skin: :tan,
+  furniture: :lamp,
+  wall_hue: 235,
+}

@@ -5,6 +5,7 @@ import ./game
 import ./layout { Layout, stage_height }
 import ./plaster { Plaster }
 import ./tempo
+import ./troupe { Troupe }
 import ./words
 
 const stage_id = "stage"
@@ -63,6 +64,7 @@ pub view Stage() {
     on.keydown.space.prevent={if not event.repeat { tempo.knock_now() }}
   >
     <svg viewBox="0 0 {@layout.width()} {stage_height}" aria-hidden="true">
+      <Troupe layout={@layout}/>
       <Bar layout={@layout}/>
       <Plaster layout={@layout}/>
     </svg>
