@@ -1,6 +1,6 @@
 @import "stet/look";
 
-@palette { color: #f4b942 }
+@palette { color: #f4b942; gray: cool }
 
 :root {
   --night: #15132b;
@@ -23,7 +23,9 @@
 .voice-6 { --voice: #ff9459 }
 .voice-7 { --voice: #f3efe6 }
 
-body {
+body, .page {
   background: var(--night);
   color: var(--cream);
 }
+
+h1, h2 { font-family: var(--font-heading) }

@@ -1,4 +1,5 @@
 import widgets/shortcuts
+import ./billing { Billing }
 import ./controls { Controls }
 import ./game
 import ./stage { Stage }
@@ -15,6 +16,7 @@ view Page() {
   >
     <h1>"Broom and Tap Shoes"</h1>
     <main>
+      <Billing/>
       <Stage/>
       <p class="commentary is-{game.status.name}" role="status">
         {words.commentary(game.round, game.remark, game.neighbor.name)}

@@ -1,4 +1,4 @@
-import test_tabs { BrowserTab, css, open_tab }
+import test_tabs { BrowserTab, css, open_tab, wait }
 import ./playing { aim, bar, beats_with, knock, said }
 
 with test_tabs
@@ -12,9 +12,9 @@ test "each knock is answered, around the end of the bar too, until every beat is
   tab = open_tab("/")
   expect bar(tab) == "......" and said(tab) == "Knock on any beat, and Little Pip will answer."
   knock(tab, [6])
-  expect bar(tab) == "1....1" and said(tab) == "2 of 6 beats filled. 2 knocks to go."
+  expect bar(tab) == "A....A" and said(tab) == "2 of 6 beats filled. 2 knocks to go."
   knock(tab, [4])
-  expect bar(tab) == "1..221" and said(tab) == "4 of 6 beats filled. 1 knock to go."
+  expect bar(tab) == "A..BBA" and said(tab) == "4 of 6 beats filled. 1 knock to go."
   knock(tab, [2])
   expect said(tab) == "Every beat, once. The whole building is dancing!"
 }
@@ -36,20 +36,20 @@ test "the preview shows where the answer would land, and where it would clash" {
 test "a knock that would clash is refused, and says where" {
   tab = open_tab("/")
   knock(tab, [1, 6])
-  expect bar(tab) == "11...."
+  expect bar(tab) == "AA...."
   expect said(tab) == "Two dancers would land together on beat 1. Try another beat."
   knock(tab, [1])
-  expect bar(tab) == "11...." and said(tab) == "You've already knocked on beat 1."
+  expect bar(tab) == "AA...." and said(tab) == "You've already knocked on beat 1."
 }
 
 test "a dead end marks the beats that can't be reached, and taking back gets out of it" {
   tab = open_tab("/")
   knock(tab, [1, 4])
-  expect bar(tab) == "11?22?"
+  expect bar(tab) == "AA?BB?"
   expect said(tab) == "Dead end: no answer can reach beats 3 and 6 now. Take back the last knock."
   expect tab.is_disabled("Hint")
   tab.click("Take back")
-  expect bar(tab) == "11...." and said(tab) == "2 of 6 beats filled. 2 knocks to go."
+  expect bar(tab) == "AA...." and said(tab) == "2 of 6 beats filled. 2 knocks to go."
   expect tab.is_focused(css(".stage"))
 }
 
@@ -65,7 +65,7 @@ test "a hint moves the broom to a beat that works, and leaves the knock to the p
   tab = open_tab("/")
   knock(tab, [1, 3])
   tab.click("Hint")
-  expect bar(tab) == "1122.." and said(tab) == "Little Pip whispers: try beat 5."
+  expect bar(tab) == "AABB.." and said(tab) == "Little Pip whispers: try beat 5."
   expect beats_with(tab, ".preview # .free") == [5, 6]
 }
 
@@ -74,7 +74,7 @@ test "a click knocks on the beat under it, and a double click knocks only once" 
   tab.point_at(css(".stage"), x_of(tab, 4), 300.0)
   expect beats_with(tab, ".preview # .free") == [4, 5]
   tab.double_click(css(".stage"))
-  expect bar(tab) == "...11."
+  expect bar(tab) == "...AA."
 }
 
 test "a finger can slide to its beat before it knocks" {
@@ -83,7 +83,7 @@ test "a finger can slide to its beat before it knocks" {
   tab.finger_move(css(".stage"), x_of(tab, 3), 300.0)
   expect bar(tab) == "......"
   tab.finger_up()
-  expect bar(tab) == "..11.."
+  expect bar(tab) == "..AA.."
 }
 
 test "a right click, a press that leaves the stage, and a scroll don't knock" {
@@ -97,4 +97,20 @@ test "a right click, a press that leaves the stage, and a scroll don't knock" {
   tab.finger_move(css(".stage"), x_of(tab, 2), 100.0)
   tab.finger_up()
   expect bar(tab) == "......"
+}
+
+test "the broom stands under the beat that it's aimed at" {
+  tab = open_tab("/")
+  aim(tab, 5)
+  wait(1s)
+  expect (
+    tab.bounding_box(css(".handle")).x - tab.bounding_box(css(".stage")).x - x_of(tab, 5)
+  ).abs() < 5.0
+}
+
+test "the heading spells out the neighbor's figure" {
+  tab = open_tab("/")
+  expect tab.texts(css("figcaption")) == ["2 taps to each knock, in a bar of 6"]
+  expect tab.attribute(css(".score"), "aria-label")
+    == "A knock on beat 1 is answered on beats 1 and 2"
 }

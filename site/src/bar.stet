@@ -2,6 +2,7 @@
 import ./game
 import ./layout { Layout, ceiling_y, floor_y }
 
+const letters = "ABCDEFGH"
 const tile_top = floor_y + 9.0
 const tile_height = 38.0
 const tile_middle = tile_top + tile_height / 2.0
@@ -28,7 +29,7 @@ view RepeatSign(x: F64, facing: F64) {
   </g>
 }
 
-// A filled tile has its answer's number as well as its color, for people who can't tell the colors
+// A filled tile has its answer's letter as well as its color, for people who can't tell the colors
 // apart.
 view Tile(layout: Layout, beat: Size, is_stranded: Bool) {
   <g
@@ -41,7 +42,7 @@ view Tile(layout: Layout, beat: Size, is_stranded: Bool) {
     if game.round.tapper(beat) is some(voice) {
       <g class="filled voice-{voice}">
         <TileShape layout={layout}/>
-        <text y="6">"{voice + 1}"</text>
+        <text y="6">{letters[voice..voice + 1]}</text>
       </g>
     } else if is_stranded {
       <text y="6">"?"</text>

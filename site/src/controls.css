@@ -6,6 +6,9 @@
 }
 
 .controls > button { min-height: 44px }
+.controls > :not(.primary, .urged) { background: #2c2650 }
+.controls > button:not(.primary, .urged):enabled:hover { background: #3b3468 }
+.segmented [aria-pressed=true] { background: var(--night) }
 .primary { min-width: 10rem }
 .segmented { margin-inline-start: auto }
 

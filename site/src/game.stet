@@ -9,6 +9,7 @@ pub live beats = @round.figure.beats
 
 // The beat that the broom is under.
 pub var aim = 0
+pub var swings = 0
 pub var remark: Remark? = none
 
 // The broom stays where it has just knocked, and it would be alarming to show a clash there.
@@ -21,8 +22,10 @@ pub fn knock(beat: Int) {
   match @round.knock(@aim) {
     :answered => @remark = none
     :clash => @remark = :clash(@aim)
-    :stopped => {}
+    :stopped => return
   }
+
+  @swings += 1
 }
 
 pub fn take_back() {

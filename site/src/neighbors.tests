@@ -4,6 +4,9 @@ test "each neighbor's figure is longer and gappier than the one below" {
     expect above.length() > below.length()
     expect above.rests() > below.rests()
     expect above.beats >= below.beats
+
+    // There are eight colors and letters for the answers.
+    expect above.beats / above.taps.size <= 8
   }
 }
 

@@ -16,7 +16,7 @@ pub fn knock(tab: BrowserTab, beats: [Int]) {
 
 pub fn said(tab: BrowserTab) -> Text { tab.texts(css(".commentary")).join("") }
 
-// The bar as it's drawn: an answer's number, a dot for an empty beat, or ? for a stranded one.
+// The bar as it's drawn: an answer's letter, a dot for an empty beat, or ? for a stranded one.
 pub fn bar(tab: BrowserTab) -> Text {
   var drawn = ""
   for beat in 1..=tab.count(css(".tile")) {

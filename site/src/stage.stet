@@ -4,6 +4,8 @@ import ./bar { Bar }
 import ./game
 import ./layout { Layout, stage_height }
 import ./plaster { Plaster }
+import ./rooms { Downstairs, Upstairs }
+import ./sweeper { Sweeper }
 import ./tempo
 import ./troupe { Troupe }
 import ./words
@@ -64,9 +66,12 @@ pub view Stage() {
     on.keydown.space.prevent={if not event.repeat { tempo.knock_now() }}
   >
     <svg viewBox="0 0 {@layout.width()} {stage_height}" aria-hidden="true">
+      <Upstairs layout={@layout} look={game.neighbor.look}/>
+      <Downstairs layout={@layout}/>
       <Troupe layout={@layout}/>
       <Bar layout={@layout}/>
       <Plaster layout={@layout}/>
+      <Sweeper layout={@layout}/>
     </svg>
   </div>
 }

@@ -10,10 +10,10 @@ test "Space and the button knock on the beat that's lit" {
   wait(1375ms)
   expect beats_with(tab, ".light#") == [3]
   tab.press("space")
-  expect bar(tab) == "..11.."
+  expect bar(tab) == "..AA.."
   wait(1100ms)
   tab.click("Knock now")
-  expect bar(tab) == "..1122"
+  expect bar(tab) == "..AABB"
 }
 
 test "an answer shakes plaster loose on its own beats, lap after lap" {
@@ -44,7 +44,7 @@ test "while everything is still, Space knocks where the broom is" {
   aim(tab, 5)
   wait(1s)
   tab.press("space")
-  expect bar(tab) == "....11" and tab.count(css(".light")) == 0
+  expect bar(tab) == "....AA" and tab.count(css(".light")) == 0
 }
 
 test "someone who asks for less motion starts with everything still" {
@@ -58,10 +58,10 @@ test "the keys take back, hint, start over and pause" {
   tab = open_tab("/")
   knock(tab, [1, 3])
   tab.press("z")
-  expect bar(tab) == "11...."
+  expect bar(tab) == "AA...."
   tab.press("h")
   tab.press("enter")
-  expect bar(tab) == "1122.."
+  expect bar(tab) == "AABB.."
   tab.press("r")
   expect bar(tab) == "......"
   tab.press("p")

@@ -1,4 +1,5 @@
 // What the game says about a round. Beats are counted from 1 here, as they are on the screen.
+import ./figure { Figure }
 import ./round { Round }
 
 // Something to say about the player's latest move, until they make another.
@@ -50,6 +51,10 @@ pub fn aim_described(round: Round, beat: Int) -> Text {
   }
 
   "Beat {beat + 1}, would clash on {beats_named(clashes)}"
+}
+
+pub fn figure_described(figure: Figure) -> Text {
+  "A knock on beat 1 is answered on {beats_named(figure.answer(0))}"
 }
 
 expect beats_named([4]) == "beat 5"

@@ -1,0 +1,49 @@
+header {
+  display: flex;
+  flex-wrap: wrap;
+  gap: 8px 24px;
+  align-items: end;
+  justify-content: space-between;
+}
+
+h2 {
+  margin: 0;
+  font-size: clamp(1.5rem, 2.6vw, 2rem);
+  line-height: 1.15;
+}
+
+p, figcaption {
+  margin: 0;
+  color: var(--dim);
+  font-size: 0.95rem;
+}
+
+figure {
+  display: grid;
+  gap: 6px;
+  margin: 0;
+}
+
+.score {
+  display: flex;
+  gap: 2px;
+  align-items: center;
+  height: 22px;
+}
+
+.score span {
+  flex: 0 1 14px;
+  aspect-ratio: 1;
+  border-radius: 50%;
+  background: #6d619a;
+  scale: 0.45;
+}
+
+.score .tap {
+  background: var(--gold);
+  scale: 1;
+}
+
+@media (max-width: 640px) {
+  header { display: grid }
+}
