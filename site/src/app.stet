@@ -1,5 +1,6 @@
 import widgets/shortcuts
 import ./billing { Billing }
+import ./building { Building }
 import ./controls { Controls }
 import ./game
 import ./stage { Stage }
@@ -23,5 +24,6 @@ view Page() {
       </p>
       <Controls/>
     </main>
+    <Building/>
   </div>
 }

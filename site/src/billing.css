@@ -12,6 +12,15 @@ h2 {
   line-height: 1.15;
 }
 
+small {
+  margin-inline-start: 6px;
+  color: var(--gold);
+  font: 600 0.75rem var(--font-sans);
+  letter-spacing: 0.1em;
+  text-transform: uppercase;
+  white-space: nowrap;
+}
+
 p, figcaption {
   margin: 0;
   color: var(--dim);

@@ -6,7 +6,16 @@ import ./words
 pub view Billing() {
   <header>
     <hgroup>
-      <h2>{game.neighbor.name}</h2>
+      <h2>
+        {game.neighbor.name}
+        " "
+        <small>
+          match game.flat {
+            :floor(floor) => "Floor {floor}"
+            :attic(visit) => "Lodger {Int(visit) + 1}"
+          }
+        </small>
+      </h2>
       <p>{game.neighbor.about}</p>
     </hgroup>
     <Score figure={game.round.figure}/>

@@ -65,7 +65,7 @@ view Jacket() {
   <path class="inked" d="M-6 -72l12 6v-6l-12 6z"/>
 }
 
-view Head(hat: Hat) {
+pub view Head(hat: Hat) {
   if hat == :afro { <circle class="inked" cy="-8" r="21"/> }
   <circle class="skin" r="14"/>
   <path class="face" d="M-5 -1v2M5 -1v2M-4 6q4 4 8 0"/>

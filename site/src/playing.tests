@@ -33,3 +33,14 @@ pub fn beats_with(tab: BrowserTab, selector: Str) -> List<Int> {
     .filled_by(36, beat => Int(beat) + 1)
     .filter(beat => tab.count(css(selector.replace("#", "[data-beat='{beat}']"))) > 0)
 }
+
+pub fn go_to(tab: BrowserTab, floor: Int) { tab.click(css(".storey[data-floor='{floor}']")) }
+
+pub fn heading(tab: BrowserTab) -> Text { tab.texts(css("main h2")).join("") }
+
+pub fn follow_hints(tab: BrowserTab) {
+  while not tab.is_disabled("Hint") {
+    tab.click("Hint")
+    tab.press("enter")
+  }
+}

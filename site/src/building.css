@@ -1,0 +1,91 @@
+nav {
+  --brick: #4d2c45;
+  grid-area: building;
+  display: flex;
+  flex-direction: column;
+  justify-content: end;
+}
+
+button {
+  border-radius: 0;
+  color: var(--cream);
+  font-size: 0.85rem;
+  line-height: 1.2;
+  outline-offset: -3px;
+}
+
+small {
+  display: block;
+  color: #dcc6d8;
+  font-size: 0.7rem;
+}
+
+.attic {
+  flex: 0 1 62px;
+  display: grid;
+  place-content: center;
+  min-height: 46px;
+  border-bottom: 5px solid #9c7390;
+  background: #35305e;
+  text-align: center;
+  clip-path: polygon(14% 0, 86% 0, 100% calc(100% - 5px), 100% 100%, 0 100%, 0 calc(100% - 5px));
+}
+
+.storey {
+  flex: 1 1 0;
+  display: flex;
+  gap: 10px;
+  align-items: center;
+  width: auto;
+  min-height: 46px;
+  max-height: 68px;
+  margin-inline: 6px;
+  padding: 0 8px 0 12px;
+  border-bottom: 3px solid #0003;
+  background: repeating-linear-gradient(#0000 0 8px, #0000001a 8px 9px) var(--brick);
+  text-align: start;
+}
+
+button:hover { background-color: #633a59 }
+button[aria-current=true] { background-color: #874563 }
+.storey[aria-current=true] { box-shadow: inset 4px 0 var(--gold) }
+.name { flex: 1 }
+.star { color: var(--gold) }
+
+.casement {
+  flex: none;
+  width: 33px;
+  border-radius: 17px 17px 2px 2px;
+  background: #2b2850;
+  box-shadow: 0 0 0 2px #2a1729, 0 4px 0 0 #9c7390;
+  transition: background 0.3s;
+}
+
+.tenant { opacity: 0.5 }
+[aria-current=true] .tenant, .finished .tenant { opacity: 1 }
+[aria-current=true] .casement { background: #6a68a8 }
+
+.finished .casement {
+  background: #e89b3f;
+  box-shadow: 0 0 0 2px #2a1729, 0 4px 0 0 #9c7390, 0 0 16px 2px #ffb84d88;
+}
+
+/* The ground floor, with its awning and front door. */
+.street {
+  flex: none;
+  height: 44px;
+  margin-inline: 6px;
+  background:
+    repeating-linear-gradient(90deg, #c9566b 0 10px, var(--cream) 10px 20px) 50% 4px / 70px 10px no-repeat,
+    linear-gradient(90deg, #e89b3f 47%, #2a1729 47% 53%, #e89b3f 53%) 50% 100% / 36px 30px no-repeat,
+    #3a2237;
+}
+
+@media (max-width: 940px) {
+  nav {
+    justify-self: center;
+    width: min(100%, 340px);
+  }
+
+  .storey { min-height: 54px }
+}

@@ -1,0 +1,66 @@
+// The front of the building, with a button for each floor. A finished floor has its light on.
+import ./dancer { Head }
+import ./game
+import ./looks { Look }
+import ./neighbors { Floor, floors, living_on }
+import ./stage { focus_stage }
+
+pub view Building() {
+  <nav aria-label="Floors" on.click={focus_stage()}>
+    <Attic/>
+    for floor in floors().reversed() { <Storey floor={floor}/> }
+    <div class="street"></div>
+  </nav>
+}
+
+view Attic() {
+  live met = game.progress.lodgers_met
+
+  <button
+    class="plain attic"
+    aria-label="Attic"
+    aria-current={game.flat is :attic(_)}
+    on.click={game.visit(:attic(@met))}
+  >
+    "Attic"
+    <small>
+      if @met == 0 { "endless lodgers" } else { "{Int(@met).with_noun("lodger", "lodgers")} met" }
+    </small>
+  </button>
+}
+
+view Storey(floor: Floor) {
+  live neighbor = living_on(floor)
+  live finished = game.progress.finished_round(floor)
+  live has_star = @finished is not none and game.progress.has_star(floor)
+  live standing = if @has_star {
+    ", starred"
+  } else if @finished is not none {
+    ", finished"
+  } else {
+    ""
+  }
+
+  <button
+    class="plain storey"
+    class.finished={@finished is not none}
+    data-floor={floor}
+    aria-label="Floor {floor}, {@neighbor.name}{@standing}"
+    aria-current={game.flat == :floor(floor)}
+    on.click={game.visit(:floor(floor))}
+  >
+    <Casement look={@neighbor.look} floor={floor}/>
+    <span class="name">
+      <small>
+        "Floor {floor}" if @has_star { <span class="star">" ★"</span> }
+      </small>
+      {@neighbor.name}
+    </span>
+  </button>
+}
+
+view Casement(look: Look, floor: Floor) {
+  <svg class="casement voice-{floor % 7}" viewBox="-25 -37 50 58" style.color={look.skin.color}>
+    <g class="tenant"><Head hat={look.hat}/></g>
+  </svg>
+}

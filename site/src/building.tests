@@ -1,0 +1,106 @@
+import test_tabs { BrowserTab, css, open_tab }
+import ./playing { bar, follow_hints, go_to, heading, knock, said }
+
+with test_tabs
+
+fn label_of(tab: BrowserTab, floor: Int) -> Text? {
+  tab.attribute(css(".storey[data-floor='{floor}']"), "aria-label")
+}
+
+test "each floor has its own neighbor and figure" {
+  tab = open_tab("/")
+  go_to(tab, 4)
+  expect heading(tab) == "Dolores Floor 4"
+  expect tab.count(css(".score span")) == 8 and tab.count(css(".score .tap")) == 4
+  knock(tab, [13, 3])
+  expect bar(tab) == "A.BA.BB..B..A..A"
+  expect said(tab) == "8 of 16 beats filled. 2 knocks to go."
+}
+
+test "going to a shorter bar leaves nothing behind from the longer one" {
+  tab = open_tab("/")
+  go_to(tab, 10)
+  knock(tab, [36, 35])
+  go_to(tab, 1)
+  expect bar(tab) == "......" and said(tab) == "Knock on any beat, and Little Pip will answer."
+  tab.press("space")
+  expect said(tab) == "2 of 6 beats filled. 2 knocks to go."
+}
+
+test "choosing the floor that's already open keeps its knocks" {
+  tab = open_tab("/")
+  knock(tab, [2])
+  go_to(tab, 1)
+  expect bar(tab) == ".AA..."
+}
+
+test "a dead end is called while answers still fit, and no more are taken" {
+  tab = open_tab("/")
+  go_to(tab, 2)
+  knock(tab, [1, 7])
+  expect bar(tab) == "A.A.?.B.B.?."
+  knock(tab, [2])
+  expect bar(tab) == "A.A.?.B.B.?."
+}
+
+test "a finished floor is lit after a reload, which opens the lowest unfinished one" {
+  tab = open_tab("/")
+  knock(tab, [1, 3])
+  expect tab.count(css(".finished")) == 0
+  knock(tab, [5])
+  tab.reload()
+  expect label_of(tab, 1) == "Floor 1, Little Pip, starred"
+  expect label_of(tab, 2) == "Floor 2, Mrs. Okafor"
+  expect tab.count(css(".finished")) == 1 and heading(tab) == "Mrs. Okafor Floor 2"
+}
+
+test "a dead end or a hint costs the star, a clash doesn't, and a star is kept" {
+  tab = open_tab("/")
+  knock(tab, [1, 4])
+  tab.click("Take back")
+  knock(tab, [3, 5])
+  expect label_of(tab, 1) == "Floor 1, Little Pip, finished"
+  tab.click("Start over")
+  follow_hints(tab)
+  expect label_of(tab, 1) == "Floor 1, Little Pip, finished"
+  tab.click("Start over")
+  knock(tab, [1, 2, 3, 5])
+  expect label_of(tab, 1) == "Floor 1, Little Pip, starred"
+  tab.click("Start over")
+  follow_hints(tab)
+  expect label_of(tab, 1) == "Floor 1, Little Pip, starred"
+}
+
+test "the attic counts each lodger once, and then has another" {
+  tab = open_tab("/")
+  tab.click("Attic")
+  expect heading(tab).ends_with("Lodger 1")
+  follow_hints(tab)
+  tab.click("Take back")
+  follow_hints(tab)
+  expect tab.texts(css(".attic small")) == ["1 lodger met"]
+  tab.click("Attic")
+  expect heading(tab).ends_with("Lodger 2")
+}
+
+test "two tabs keep each other's floors, and their own rounds" {
+  (first, second) = (open_tab("/"), open_tab("/"))
+  go_to(second, 3)
+  knock(second, [1])
+  knock(first, [1, 3, 5])
+  expect bar(second) == "A...AA......"
+  knock(second, [4, 7, 10])
+  first.reload()
+  expect first.count(css(".finished")) == 2
+}
+
+test "damaged storage is a fresh start" {
+  tab = open_tab("/")
+  tab.store(
+    :local,
+    "progress",
+    each("nonsense", `{"finishes":[{"floor":1,"knocks":[99],"has_star":true}]}`),
+  )
+  tab.reload()
+  expect heading(tab) == "Little Pip Floor 1" and label_of(tab, 1) == "Floor 1, Little Pip"
+}

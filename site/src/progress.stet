@@ -1,0 +1,54 @@
+// What the player has done so far, which is kept in the browser.
+import json { Json }
+import ./neighbors { Floor, floors, living_on }
+import ./round { Round }
+
+// The attic has a different lodger on each visit.
+pub type Flat = floor(Floor) | attic(visit: u32)
+
+// The knocks that last filled a floor's bar. A star is for doing so with no hint and no dead end.
+pub data Finish { floor: Int, knocks: List<Int>, has_star: Bool }
+Finish is Json
+
+pub data Progress { finishes: List<Finish> = [], lodgers_met: u32 = 0 }
+Progress is Json
+
+pub fn Progress.finish_on(self, floor: Floor) -> Finish? {
+  @finishes.last_where(finish => finish.floor == floor)
+}
+
+pub fn Progress.has_star(self, floor: Floor) -> Bool {
+  @finishes.any(finish => finish.floor == floor and finish.has_star)
+}
+
+// The saved knocks are played again, so that damaged storage can't pass for a full bar.
+pub fn Progress.finished_round(self, floor: Floor) -> Round? {
+  finish = try @finish_on(floor)
+  var round = living_on(floor).round
+  for beat in finish.knocks {
+    if not round.figure.has_beat(beat) or round.knock(beat) != :answered { return none }
+  }
+
+  if round.status() == :complete { round } else { none }
+}
+
+pub fn Progress.record(edit self, floor: Floor, take knocks: List<Int>, is_flawless: Bool) {
+  // A star is never lost, and never given for anything but a flawless round on that floor.
+  claim every other: Floor {
+    @has_star(other) == (old @has_star(other) or (other == floor and is_flawless))
+  }
+
+  has_star = is_flawless or @has_star(floor)
+  @finishes.retain(finish => finish.floor != floor)
+  @finishes.push(Finish { floor, knocks, has_star })
+}
+
+pub fn Progress.meet_lodger(edit self, visit: u32) { @lodgers_met = max(@lodgers_met, visit +% 1) }
+
+// The lowest unfinished floor above this one, or else any unfinished floor, or else the attic.
+pub fn Progress.flat_after(self, floor: Int) -> Flat {
+  waiting = floors().filter(other => @finished_round(other) is none)
+  next = waiting.first_where(other => other > floor)
+    else (waiting.first() else return :attic(@lodgers_met))
+  :floor(next)
+}
