@@ -25,20 +25,6 @@ main {
   padding-bottom: 20px;
 }
 
-.commentary {
-  display: flex;
-  align-items: center;
-  min-height: 48px;
-  margin: 0;
-  padding: 6px 16px;
-  border-radius: var(--radius);
-  background: #ffffff0d;
-  font-size: 1.05rem;
-  line-height: 1.35;
-}
-
-.is-dead_end { background: #6b2038 }
-
 @media (max-width: 940px) {
   .page {
     grid-template: "title" auto "main" auto "building" 1fr / minmax(0, 1fr);
@@ -51,9 +37,4 @@ main {
   }
 
   main { gap: 10px }
-
-  .commentary {
-    min-height: 58px;
-    font-size: 0.95rem;
-  }
 }

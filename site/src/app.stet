@@ -1,10 +1,9 @@
 import widgets/shortcuts
 import ./billing { Billing }
 import ./building { Building }
+import ./commentary { Commentary }
 import ./controls { Controls }
-import ./game
 import ./stage { Stage }
-import ./words
 
 view Page() {
   var listener = shortcuts.Listener()
@@ -19,9 +18,7 @@ view Page() {
     <main>
       <Billing/>
       <Stage/>
-      <p class="commentary is-{game.status.name}" role="status">
-        {words.commentary(game.round, game.remark, game.neighbor.name)}
-      </p>
+      <Commentary/>
       <Controls/>
     </main>
     <Building/>

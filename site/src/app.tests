@@ -16,7 +16,7 @@ test "each knock is answered, around the end of the bar too, until every beat is
   knock(tab, [4])
   expect bar(tab) == "A..BBA" and said(tab) == "4 of 6 beats filled. 1 knock to go."
   knock(tab, [2])
-  expect said(tab) == "Every beat, once. The whole building is dancing!"
+  expect said(tab) == "Every beat, once. The whole building is dancing! That earns a star."
 }
 
 test "the preview shows where the answer would land, and where it would clash" {

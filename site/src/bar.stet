@@ -1,11 +1,11 @@
 // The looping bar, which is drawn as a row of tiles between the two rooms.
 import ./game
-import ./layout { Layout, ceiling_y, floor_y }
+import ./layout { Layout, bar_y, ceiling_y, floor_y }
 
 const letters = "ABCDEFGH"
-const tile_top = floor_y + 9.0
 const tile_height = 38.0
-const tile_middle = tile_top + tile_height / 2.0
+
+pub fn letter_of(voice: Size) -> Text { letters[voice..voice + 1] }
 
 pub view Bar(layout: Layout) {
   live stranded = if game.status == :dead_end { game.round.stranded() } else { List<Int>() }
@@ -22,7 +22,7 @@ pub view Bar(layout: Layout) {
 }
 
 view RepeatSign(x: F64, facing: F64) {
-  <g class="repeat-sign" transform="translate({x} {tile_middle}) scale({facing} 1)">
+  <g class="repeat-sign" transform="translate({x} {bar_y}) scale({facing} 1)">
     <path d="M-17 -19h3v38h-3zM-12 -19h1v38h-1z"/>
     <circle cx="-6" cy="-6" r="2"/>
     <circle cx="-6" cy="6" r="2"/>
@@ -36,13 +36,13 @@ view Tile(layout: Layout, beat: Size, is_stranded: Bool) {
     class="tile"
     class.stranded={is_stranded}
     data-beat={beat + 1}
-    transform="translate({layout.middle_of(beat)} {tile_middle})"
+    transform="translate({layout.middle_of(beat)} {bar_y})"
   >
     <TileShape layout={layout} class="socket"/>
     if game.round.tapper(beat) is some(voice) {
       <g class="filled voice-{voice}">
         <TileShape layout={layout}/>
-        <text y="6">{letters[voice..voice + 1]}</text>
+        <text y="6">{letter_of(voice)}</text>
       </g>
     } else if is_stranded {
       <text y="6">"?"</text>
@@ -70,7 +70,7 @@ view Preview(layout: Layout) {
 
   <g class="preview voice-{game.round.knocks.size}" class.blocked={not clashes.is_empty()}>
     for beat in game.round.figure.answer(game.aim) {
-      <g data-beat={beat + 1} transform="translate({layout.middle_of(beat)} {tile_middle})">
+      <g data-beat={beat + 1} transform="translate({layout.middle_of(beat)} {bar_y})">
         <TileShape layout={layout} class={if clashes.has(beat) { "clash" } else { "free" }}/>
         if clashes.has(beat) { <path class="cross" d="M-4.5 -6l9 12m0 -12l-9 12"/> }
       </g>

@@ -70,6 +70,21 @@ button[aria-current=true] { background-color: #874563 }
   box-shadow: 0 0 0 2px #2a1729, 0 4px 0 0 #9c7390, 0 0 16px 2px #ffb84d88;
 }
 
+.storey .casement.tapping { background: #ffe2a0 }
+.tenant { transition: translate 0.15s, rotate 0.15s }
+
+.tapping .tenant {
+  opacity: 1;
+  translate: 0 -5px;
+  rotate: 12deg;
+}
+
+.keepsake {
+  --loop-width: 6;
+  flex: none;
+  width: 38px;
+}
+
 /* The ground floor, with its awning and front door. */
 .street {
   flex: none;

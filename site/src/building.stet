@@ -3,7 +3,9 @@ import ./dancer { Head }
 import ./game
 import ./looks { Look }
 import ./neighbors { Floor, floors, living_on }
+import ./rose { Rose }
 import ./stage { focus_stage }
+import ./tempo
 
 pub view Building() {
   <nav aria-label="Floors" on.click={focus_stage()}>
@@ -56,11 +58,24 @@ view Storey(floor: Floor) {
       </small>
       {@neighbor.name}
     </span>
+    if @finished is some(round) {
+      <svg class="keepsake" viewBox="-142 -142 284 284"><Rose round={round}/></svg>
+    }
   </button>
 }
 
 view Casement(look: Look, floor: Floor) {
-  <svg class="casement voice-{floor % 7}" viewBox="-25 -37 50 58" style.color={look.skin.color}>
+  // During the party, each floor takes one of the answers, and its window keeps time with it.
+  live is_tapping = game.status == :complete
+    and tempo.is_moving
+    and game.round.tapper(tempo.lit_beat) == floor % game.round.knocks.size
+
+  <svg
+    class="casement voice-{floor % 7}"
+    class.tapping={@is_tapping}
+    viewBox="-25 -37 50 58"
+    style.color={look.skin.color}
+  >
     <g class="tenant"><Head hat={look.hat}/></g>
   </svg>
 }

@@ -6,13 +6,14 @@ import ./stage { focus_stage }
 import ./tempo
 import ./timing { Pace }
 
-pub type Command = take_back | start_over | hint | pause
+pub type Command = take_back | start_over | hint | pause | move_on
 
 pub const commands: List<shortcuts.Command<Command>> = [
   shortcuts.Command { id: Command.take_back, label: "Take back the last knock", keys: "z" },
   shortcuts.Command { id: Command.start_over, label: "Start over", keys: "r" },
   shortcuts.Command { id: Command.hint, label: "Ask for a hint", keys: "h" },
   shortcuts.Command { id: Command.pause, label: "Stop or start the light", keys: "p" },
+  shortcuts.Command { id: Command.move_on, label: "Go on, once the bar is full", keys: "n" },
 ]
 
 pub fn run(command: Command) {
@@ -20,6 +21,7 @@ pub fn run(command: Command) {
     :take_back => game.take_back()
     :start_over => game.start_over()
     :hint => game.ask_for_hint()
+    :move_on => game.move_on()
     :pause => tempo.set_pace(if tempo.is_moving { :still } else { :lively })
   }
 }

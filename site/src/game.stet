@@ -14,6 +14,11 @@ pub var round = @neighbor.round
 pub live status = @round.status()
 pub live beats = @round.figure.beats
 
+pub live next_flat = match @flat {
+  :floor(floor) => @progress.flat_after(floor)
+  :attic(_) => Flat.attic(@progress.lodgers_met)
+}
+
 // Whether there's been no hint and no dead end since the round was started.
 pub var is_flawless = true
 
@@ -39,6 +44,10 @@ pub fn visit(chosen: Flat) {
   @round = @neighbor.round
   @aim = 0
   start_over()
+}
+
+pub fn move_on() {
+  if @status == :complete { visit(@next_flat) }
 }
 
 pub fn aim_at(beat: Int) { @aim = beat.floor_mod(@beats) }

@@ -3,6 +3,7 @@
 pub const stage_height = 480.0
 pub const floor_y = 212.0
 pub const ceiling_y = 268.0
+pub const bar_y = (floor_y + ceiling_y) / 2.0
 pub const ground_y = 462.0
 
 pub data Point { x: F64, y: F64 }

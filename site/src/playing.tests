@@ -14,7 +14,7 @@ pub fn knock(tab: BrowserTab, beats: [Int]) {
   }
 }
 
-pub fn said(tab: BrowserTab) -> Text { tab.texts(css(".commentary")).join("") }
+pub fn said(tab: BrowserTab) -> Text { tab.texts(css(".commentary p")).join("") }
 
 // The bar as it's drawn: an answer's letter, a dot for an empty beat, or ? for a stranded one.
 pub fn bar(tab: BrowserTab) -> Text {

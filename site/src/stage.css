@@ -12,6 +12,8 @@
   outline-offset: 3px;
 }
 
+.stage[aria-disabled=true] { cursor: default }
+
 svg {
   display: block;
   width: 100%;

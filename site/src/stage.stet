@@ -3,6 +3,7 @@ import widgets/list_keys
 import ./bar { Bar }
 import ./game
 import ./layout { Layout, stage_height }
+import ./party { Party }
 import ./plaster { Plaster }
 import ./rooms { Downstairs, Upstairs }
 import ./sweeper { Sweeper }
@@ -53,6 +54,7 @@ pub view Stage() {
     tabindex="0"
     autofocus
     aria-label="Broom"
+    aria-disabled={game.status != :open}
     aria-valuemin="1"
     aria-valuemax={game.beats}
     aria-valuenow={game.aim + 1}
@@ -72,6 +74,7 @@ pub view Stage() {
       <Bar layout={@layout}/>
       <Plaster layout={@layout}/>
       <Sweeper layout={@layout}/>
+      if game.status == :complete { <Party layout={@layout}/> }
     </svg>
   </div>
 }

@@ -1,5 +1,6 @@
 // What the game says about a round. Beats are counted from 1 here, as they are on the screen.
 import ./figure { Figure }
+import ./progress { Flat, Progress }
 import ./round { Round }
 
 // Something to say about the player's latest move, until they make another.
@@ -14,6 +15,13 @@ pub fn commentary(round: Round, remark: Remark?, name: Str) -> Text {
     (:open, none) if round.knocks.is_empty() => "Knock on any beat, and {name} will answer."
     (:open, none) => tally(round)
   }
+}
+
+// What's added to the commentary once the bar is full.
+pub fn praise(flat: Flat, is_flawless: Bool, progress: Progress) -> Text {
+  if flat is :attic(_) { return "" }
+  star = if is_flawless { " That earns a star." } else { "" }
+  if progress.flat_after(0) is :attic(_) { "{star} Every window is lit." } else { star }
 }
 
 fn tally(round: Round) -> Text {

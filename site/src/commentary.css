@@ -1,0 +1,33 @@
+.commentary {
+  display: flex;
+  gap: 12px;
+  align-items: center;
+  justify-content: space-between;
+  min-height: 52px;
+  padding: 4px 4px 4px 16px;
+  border-radius: var(--radius);
+  background: #ffffff0d;
+}
+
+p {
+  margin: 0;
+  font-size: 1.05rem;
+  line-height: 1.3;
+}
+
+button {
+  flex: none;
+  min-height: 44px;
+}
+
+.is-dead_end { background: #6b2038 }
+.is-complete { background: #43307a }
+
+@media (max-width: 640px) {
+  .commentary {
+    min-height: 68px;
+    padding-inline: 12px 8px;
+  }
+
+  p { font-size: 0.95rem }
+}

@@ -1,0 +1,29 @@
+// The line under the stage that says how the round is going, and leads on once it's over.
+import icons { Icon }
+import ./game
+import ./stage { focus_stage }
+import ./words
+
+pub view Commentary() {
+  <div class="commentary is-{game.status.name}">
+    <p role="status">
+      {words.commentary(game.round, game.remark, game.neighbor.name)}
+      if game.status == :complete { {words.praise(game.flat, game.is_flawless, game.progress)} }
+    </p>
+    if game.status == :complete {
+      <button
+        class="primary"
+        on.click={
+          game.move_on()
+          focus_stage()
+        }
+      >
+        match game.next_flat {
+          :floor(floor) => "On to floor {floor}"
+          :attic(_) => "Meet a lodger"
+        }
+        <Icon name={icons.arrow_right}/>
+      </button>
+    }
+  </div>
+}

@@ -1,0 +1,67 @@
+// The scenery for the party: the night sky, the city, and strings of lanterns over the roof.
+import ./game
+import ./layout { Layout, stage_height }
+import ./tempo
+
+const deck_y = 392.0
+
+pub view Roof(layout: Layout) {
+  live width = layout.width()
+
+  <g>
+    <linearGradient id="dusk" x2="0" y2="1">
+      <stop offset="0" stop-color="#120f2e"/>
+      <stop offset="0.55" stop-color="#33235f"/>
+      <stop offset="0.85" stop-color="#8a3f6b"/>
+    </linearGradient>
+    <rect fill="url(#dusk)" width={@width} height={stage_height}/>
+    // Squares and remainders scatter the stars, and vary the towers, the same way every time.
+    for star in 1..60 {
+      <circle
+        class="star"
+        cx={star * star * 37 % 953}
+        cy={star * 89 % 290}
+        r={0.7 + 0.3 * F64(star % 4)}
+      />
+    }
+    for tower in 0..16 {
+      <Tower x={tower * 61} height={45 + tower * tower * 29 % 83}/>
+    }
+    <rect class="parapet" y={deck_y - 14.0} width={@width} height="14"/>
+    <rect class="deck" y={deck_y} width={@width} height={stage_height - deck_y}/>
+    if not layout.is_narrow {
+      <Lanterns/>
+      <g transform="translate({@width} 0) scale(-1 1)"><Lanterns/></g>
+    }
+  </g>
+}
+
+view Tower(x: Int, height: Int) {
+  <g transform="translate({x} {deck_y - F64(height)})">
+    <rect class="tower" width="55" height={height}/>
+    for pane in 0..height / 7 {
+      if (pane * 5 + x) % 7 < 3 {
+        <rect class="pane" x={9 + pane % 3 * 15} y={9 + pane / 3 * 17} width="6" height="8"/>
+      }
+    }
+  </g>
+}
+
+// The lanterns have the answers' colors, and each brightens when its answer taps.
+view Lanterns() {
+  live tapping = if tempo.is_moving { game.round.tapper(tempo.lit_beat) } else { none }
+
+  <path class="wire" d="M0 150Q200 150 400 -10"/>
+  for lantern in 0..8 {
+    along = (F64(lantern) + 0.6) / 9.0
+    voice = lantern % game.round.knocks.size
+    <g
+      class="lantern voice-{voice}"
+      class.lit={@tapping == voice}
+      transform="translate({400.0 * along} {162.0 - 160.0 * along * along})"
+    >
+      <circle class="halo" r="20"/>
+      <ellipse rx="9" ry="11"/>
+    </g>
+  }
+}

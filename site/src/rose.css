@@ -1,0 +1,28 @@
+.petal {
+  fill: var(--voice);
+  stroke: var(--night);
+  stroke-width: 1.5;
+  transition: scale 0.6s ease-out;
+}
+
+.petal.lit {
+  scale: 1.09;
+  transition-duration: 0.15s;
+}
+
+.disc {
+  fill: #1b1638;
+  stroke: var(--cream);
+  stroke-width: 2;
+}
+
+.loop {
+  fill: var(--voice);
+  fill-opacity: 0.16;
+  stroke: var(--voice);
+  stroke-width: var(--loop-width, 1.6);
+  stroke-linejoin: round;
+  transition: fill-opacity 0.3s;
+}
+
+.loop.lit { fill-opacity: 0.45 }
