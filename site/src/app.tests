@@ -103,6 +103,7 @@ test "the broom stands under the beat that it's aimed at" {
   tab = open_tab("/")
   aim(tab, 5)
   wait(1s)
+  expect tab.texts(css(".aim")) == ["5"]
   expect (
     tab.bounding_box(css(".handle")).x - tab.bounding_box(css(".stage")).x - x_of(tab, 5)
   ).abs() < 5.0

@@ -3,14 +3,12 @@
 .socket { fill: #352c50 }
 
 text {
-  font-size: 16px;
   font-weight: 700;
   text-anchor: middle;
   fill: var(--ink);
 }
 
 .count {
-  font-size: 11px;
   font-weight: 400;
   fill: var(--dim);
 }

@@ -32,6 +32,8 @@ view RepeatSign(x: F64, facing: F64) {
 // A filled tile has its answer's letter as well as its color, for people who can't tell the colors
 // apart.
 view Tile(layout: Layout, beat: Size, is_stranded: Bool) {
+  live type_size = min(0.85 * layout.step(), 16.0)
+
   <g
     class="tile"
     class.stranded={is_stranded}
@@ -42,12 +44,12 @@ view Tile(layout: Layout, beat: Size, is_stranded: Bool) {
     if game.round.tapper(beat) is some(voice) {
       <g class="filled voice-{voice}">
         <TileShape layout={layout}/>
-        <text y="6">{letter_of(voice)}</text>
+        <text font-size={@type_size} y={0.36 * @type_size}>{letter_of(voice)}</text>
       </g>
     } else if is_stranded {
-      <text y="6">"?"</text>
-    } else if layout.step() >= 20.0 or beat % 4 == 0 {
-      <text class="count" y="4">"{beat + 1}"</text>
+      <text font-size={@type_size} y={0.36 * @type_size}>"?"</text>
+    } else {
+      <text class="count" font-size={0.75 * @type_size} y={0.27 * @type_size}>"{beat + 1}"</text>
     }
   </g>
 }

@@ -55,4 +55,6 @@ figure {
 
 @media (max-width: 640px) {
   header { display: grid }
+  figure { gap: 0 }
+  p, figcaption { font-size: 0.85rem }
 }

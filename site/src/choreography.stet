@@ -35,6 +35,17 @@ pub fn step_at(figure: Figure, knock: Int, light: F64) -> Step {
   }
 }
 
+// At the party nobody stands about between their taps, but kicks and waves on every beat.
+pub fn Pose.livened(self, light: F64) -> Pose {
+  swing = (light * half_turn).cos()
+  Pose {
+    crouch: @crouch,
+    kick: max(@kick, 0.45 * swing.abs()),
+    cheer: 0.65 + 0.3 * swing + 0.4 * @cheer,
+    side: if @kick > 0.0 { @side } else if swing > 0.0 { 1.0 } else { -1.0 },
+  }
+}
+
 pub fn leap_height(beats_crossed: F64) -> F64 { min(0.25 + 0.11 * beats_crossed, 1.0) }
 
 // This is 1 as each beat lands, and 0 halfway between two beats.

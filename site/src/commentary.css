@@ -20,6 +20,7 @@ button {
   min-height: 44px;
 }
 
+.clash { background: #5e4020 }
 .is-dead_end { background: #6b2038 }
 .is-complete { background: #43307a }
 

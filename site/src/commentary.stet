@@ -5,7 +5,7 @@ import ./stage { focus_stage }
 import ./words
 
 pub view Commentary() {
-  <div class="commentary is-{game.status.name}">
+  <div class="commentary is-{game.status.name}" class.clash={game.remark is some(:clash(_))}>
     <p role="status">
       {words.commentary(game.round, game.remark, game.neighbor.name)}
       if game.status == :complete { {words.praise(game.flat, game.is_flawless, game.progress)} }

@@ -93,7 +93,7 @@ view Guest(look: Look, voice: Size) {
   <g class="guest voice-{voice}">
     <ellipse class="spotlight" rx="30" ry="6"/>
     <g transform="translate(0 {-36.0 * @step.height})">
-      <Dancer look={look} pose={Pose { ..@step.pose, cheer: 0.4 + 0.8 * @step.pose.cheer }}/>
+      <Dancer look={look} pose={@step.pose.livened(tempo.position)}/>
     </g>
   </g>
 }

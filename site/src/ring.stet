@@ -25,7 +25,7 @@ pub fn loop_through(answer: [Int], beats: Size, radius: F64) -> Text {
   for i, from in answer {
     to = answer[(i + 1) % answer.size]
     gap = F64((to - from).floor_mod(beats))
-    reach = max(0.6 - 2.0 * gap / F64(beats), -0.1)
+    reach = 0.1 + 1.9 * (gap / F64(beats) - 0.35).abs()
     bend = around(F64(from) + 0.5 + gap / 2.0, beats, radius * reach)
     path.add("Q{written(bend)} {written(around(F64(to) + 0.5, beats, radius))}")
   }
@@ -36,12 +36,12 @@ pub fn loop_through(answer: [Int], beats: Size, radius: F64) -> Text {
 // A petal that stands on one beat of the ring, and points outward.
 pub fn petal_on(beat: Int, beats: Size, radius: F64) -> Text {
   (start, middle, end) = (F64(beat), F64(beat) + 0.5, F64(beat) + 1.0)
-  shoulder = radius * (1.22 + 0.9 / F64(beats))
+  shoulder = radius * (1.2 + 1.1 / F64(beats))
   points = [
     around(start, beats, radius),
-    around(start + 0.05, beats, shoulder),
+    around(start + 0.12, beats, shoulder),
     around(middle, beats, radius * 1.4),
-    around(end - 0.05, beats, shoulder),
+    around(end - 0.12, beats, shoulder),
     around(end, beats, radius),
   ].map(written)
   "M{points[0]}Q{points[1]} {points[2]}Q{points[3]} {points[4]}z"

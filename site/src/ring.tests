@@ -9,5 +9,5 @@ test "a fully curled bar lies on the ring" {
 
 test "an answer's loop visits its beats in order, and comes back to the first" {
   // In a bar of 4, the beats are on the diagonals, starting from the lower left.
-  expect loop_through([3, 1], 4, 100.0) == "M70.7 70.7Q7.1 -7.1 -70.7 -70.7Q-7.1 7.1 70.7 70.7"
+  expect loop_through([3, 1], 4, 100.0) == "M70.7 70.7Q-27.2 27.2 -70.7 -70.7Q27.2 -27.2 70.7 70.7"
 }

@@ -1,12 +1,12 @@
 /* The furniture is drawn in shades of the wall, so that it stays behind the dancers. */
 .wall { fill: currentColor }
 .shade { fill: color-mix(in srgb, currentColor 62%, #120e22) }
-.spines { fill: color-mix(in srgb, currentColor 88%, white) }
+.spines, .skirting { fill: color-mix(in srgb, currentColor 84%, white) }
 .glow { fill: color-mix(in srgb, currentColor 42%, #ffdf9e) }
 .glint { fill: #ffe9c412 }
 .night { fill: #191740 }
 .moon { fill: #fbf1dc }
-.boards { fill: #1c162c }
+.boards { fill: #5a3d4a }
 .cat { fill: #b9794c }
 
 .frame {

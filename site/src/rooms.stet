@@ -5,7 +5,7 @@ import ./looks { Furniture, Look }
 pub view Upstairs(layout: Layout, look: Look) {
   live width = layout.width()
 
-  <g style.color="hsl({look.wall_hue} 32% 36%)">
+  <g style.color="hsl({look.wall_hue} 27% 30%)">
     <pattern id="wallpaper" width="48" height="48" patternUnits="userSpaceOnUse">
       <path class="glint" d="M0 0h2v48h-2zM25 16l5 8l-5 8l-5 -8z"/>
     </pattern>
@@ -16,7 +16,7 @@ pub view Upstairs(layout: Layout, look: Look) {
       <g transform="translate({@width * 0.55} 48)"><Picture/></g>
       <g transform="translate({@width * 0.08} {floor_y})"><Piece furniture={:plant}/></g>
     }
-    <rect class="shade" y={floor_y - 12.0} width={@width} height="12"/>
+    <rect class="skirting" y={floor_y - 12.0} width={@width} height="12"/>
     <g transform="translate({@width * 0.8} {floor_y})"><Piece furniture={look.furniture}/></g>
   </g>
 }
@@ -30,6 +30,7 @@ pub view Downstairs(layout: Layout) {
     </pattern>
     <rect class="wall" y={ceiling_y} width={@width} height={stage_height - ceiling_y}/>
     <rect fill="url(#stripes)" y={ceiling_y} width={@width} height={ground_y - ceiling_y}/>
+    <rect class="skirting" y={ground_y - 12.0} width={@width} height="12"/>
     <g transform="translate({@width * 0.3} {ground_y})"><Sofa/></g>
     <g transform="translate({@width * 0.3 + 125.0} {ground_y}) scale(0.85)">
       <Piece furniture={:lamp}/>

@@ -10,6 +10,14 @@
   transition-duration: 0.15s;
 }
 
+.molding { fill: var(--cream) }
+
+.boss {
+  fill: var(--gold);
+  stroke: var(--cream);
+  stroke-width: 3;
+}
+
 .disc {
   fill: #1b1638;
   stroke: var(--cream);
@@ -18,11 +26,11 @@
 
 .loop {
   fill: var(--voice);
-  fill-opacity: 0.16;
+  fill-opacity: 0.07;
   stroke: var(--voice);
-  stroke-width: var(--loop-width, 1.6);
+  stroke-width: var(--loop-width, 2);
   stroke-linejoin: round;
   transition: fill-opacity 0.3s;
 }
 
-.loop.lit { fill-opacity: 0.45 }
+.loop.lit { fill-opacity: 0.4 }

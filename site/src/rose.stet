@@ -10,6 +10,9 @@ pub view Rose(round: Round, lit_beat: Size? = none) {
   live lit_voice = if lit_beat is some(beat) { round.tapper(beat) } else { none }
 
   <g class="rose">
+    <g transform="rotate({180.0 / F64(@beats)})">
+      <Molding beats={@beats} radius={0.96 * ring_radius}/>
+    </g>
     for beat in 0..@beats {
       voice = round.tapper(beat) else continue
       <path
@@ -27,5 +30,12 @@ pub view Rose(round: Round, lit_beat: Size? = none) {
         d={loop_through(round.figure.answer(knock), @beats, ring_radius)}
       />
     }
+    <Molding beats={Size(2 * round.knocks.size)} radius={11.0}/>
+    <circle class="boss" r="11"/>
   </g>
+}
+
+// A ring of plain plaster petals.
+view Molding(beats: Size, radius: F64) {
+  <path class="molding" d={List.filled_by(beats, beat => petal_on(beat, beats, radius)).join("")}/>
 }

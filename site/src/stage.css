@@ -3,6 +3,7 @@
   border-radius: 14px;
   cursor: pointer;
   touch-action: pan-y pinch-zoom;
+  scroll-margin-top: 170px;
   user-select: none;
   -webkit-tap-highlight-color: transparent;
 }
@@ -12,9 +13,22 @@
   outline-offset: 3px;
 }
 
-.stage[aria-disabled=true] { cursor: default }
+/* The look would dim the stage whenever it takes no knocks, which includes the party. */
+.stage[aria-disabled=true] {
+  opacity: 1;
+  cursor: default;
+}
 
 svg {
   display: block;
   width: 100%;
+}
+
+@media (max-width: 640px) {
+  .stage {
+    margin-inline: -12px;
+    border-radius: 0;
+  }
+
+  .stage:focus-visible { outline-offset: 0 }
 }

@@ -1,4 +1,11 @@
 .sweeper { --voice: #a9c4f5 }
+.aim {
+  fill: var(--cream);
+  font-size: 16px;
+  font-weight: 700;
+  text-anchor: middle;
+}
+
 .straw { fill: #e9c46a }
 
 .handle, .binding, .impact {

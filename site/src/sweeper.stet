@@ -20,6 +20,7 @@ pub view Sweeper(layout: Layout) {
       </g>
       <path class="impact" d="M-12 -186l-16 6M12 -186l16 6M-9 -178l-11 14M9 -178l11 14"/>
     </g>
+    <text class="aim" x={18.0 * @facing} y="-146">"{game.aim + 1}"</text>
   </g>
 }
 
