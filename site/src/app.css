@@ -1,14 +1,20 @@
 .page {
   display: grid;
   grid-template: "title main" auto "building main" 1fr / 232px minmax(0, max(640px, (100dvh - 270px) * 2));
-  gap: 12px 32px;
+  gap: 6px 32px;
   justify-content: center;
   min-height: 100dvh;
-  padding: 20px 28px 0;
+  padding: 16px 28px 0;
+}
+
+header {
+  grid-area: title;
+  display: grid;
+  gap: 4px;
+  justify-items: center;
 }
 
 h1 {
-  grid-area: title;
   margin: 0;
   color: var(--gold);
   font-size: 2rem;
@@ -29,6 +35,12 @@ main {
   .page {
     grid-template: "title" auto "main" auto "building" 1fr / minmax(0, 1fr);
     padding: 12px 12px 0;
+  }
+
+  header {
+    display: flex;
+    align-items: center;
+    justify-content: space-between;
   }
 
   h1 {

@@ -1,20 +1,35 @@
+// Broom and Tap Shoes: a silent rhythm game about filling a bar with copies of one figure.
+import icons { Icon }
 import widgets/shortcuts
 import ./billing { Billing }
 import ./building { Building }
 import ./commentary { Commentary }
 import ./controls { Controls }
-import ./stage { Stage }
+import ./help { Help }
+import ./stage { Stage, focus_stage }
 
 view Page() {
   var listener = shortcuts.Listener()
+  var shows_help = false
 
-  <div
-    class="page dark"
-    on.keydown={
-      if @listener.press(event, controls.commands) is some(command) { controls.run(command) }
-    }
-  >
-    <h1>"Broom and Tap Shoes"</h1>
+  // The stage's keys go on working after a click on the background has taken the focus from it.
+  fn press_key(event: KeyEvent) {
+    if event.target_is_self { stage.press_key(event) }
+    if @listener.press(event, controls.commands) is some(command) { controls.run(command) }
+  }
+
+  fn close_help() {
+    @shows_help = false
+    focus_stage()
+  }
+
+  <div class="page dark" on.keydown={press_key(event)}>
+    <header>
+      <h1>"Broom and Tap Shoes"</h1>
+      <button class="ghost small" on.click={@shows_help = true}>
+        <Icon name={icons.circle_question_mark}/>"How to play"
+      </button>
+    </header>
     <main>
       <Billing/>
       <Stage/>
@@ -22,5 +37,6 @@ view Page() {
       <Controls/>
     </main>
     <Building/>
+    if @shows_help { <Help on.close={close_help()}/> }
   </div>
 }

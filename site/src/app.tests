@@ -1,5 +1,5 @@
 import test_tabs { BrowserTab, css, open_tab, wait }
-import ./playing { aim, bar, beats_with, knock, said }
+import ./playing { aim, bar, beats_with, go_to, knock, said }
 
 with test_tabs
 
@@ -10,7 +10,8 @@ fn x_of(tab: BrowserTab, beat: Int) -> F64 {
 
 test "each knock is answered, around the end of the bar too, until every beat is filled" {
   tab = open_tab("/")
-  expect bar(tab) == "......" and said(tab) == "Knock on any beat, and Little Pip will answer."
+  expect bar(tab) == "......"
+    and said(tab) == "Knock on any beat, and Little Pip answers. Fill every beat exactly once."
   knock(tab, [6])
   expect bar(tab) == "A....A" and said(tab) == "2 of 6 beats filled. 2 knocks to go."
   knock(tab, [4])
@@ -114,4 +115,42 @@ test "the heading spells out the neighbor's figure" {
   expect tab.texts(css("figcaption")) == ["2 taps to each knock, in a bar of 6"]
   expect tab.attribute(css(".score"), "aria-label")
     == "A knock on beat 1 is answered on beats 1 and 2"
+}
+
+test "the keys still work after a click on the background" {
+  tab = open_tab("/")
+  tab.click(css("h1"))
+  expect not tab.is_focused(css(".stage"))
+  tab.press("right")
+  tab.press("enter")
+  expect bar(tab) == ".AA..."
+}
+
+test "the instructions keep their keys from the game, and hand the focus back" {
+  tab = open_tab("/")
+  knock(tab, [1])
+  tab.click("How to play")
+  expect tab.is_visible("Take back the last knock")
+  tab.press("z")
+  expect bar(tab) == "AA...."
+  tab.press("escape")
+  expect not tab.is_visible("Take back the last knock") and tab.is_focused(css(".stage"))
+}
+
+test "the longest bar fits a phone, and a finger still finds its beat" {
+  tab = open_tab("/")
+  tab.resize(360, 740)
+  go_to(tab, 10)
+  expect not tab.overflows_horizontally(css("html"))
+  tile = tab.bounding_box(css(".tile[data-beat='30']"))
+  tab.finger_down(css(".stage"), tile.x + tile.width / 2.0, 250.0)
+  tab.finger_up()
+  expect beats_with(tab, ".puff#") == [5, 11, 16, 22, 30, 36]
+}
+
+test "pressing things at random never breaks the page" {
+  set_time_limit(120s)
+  tab = open_tab("/")
+  tab.set_frame_rate(4)
+  tab.run_random_steps(80)
 }

@@ -21,7 +21,7 @@ small {
 }
 
 .attic {
-  flex: 0 1 62px;
+  flex: 0 1 52px;
   display: grid;
   place-content: center;
   min-height: 46px;
@@ -37,7 +37,7 @@ small {
   gap: 10px;
   align-items: center;
   width: auto;
-  min-height: 46px;
+  min-height: 44px;
   max-height: 68px;
   margin-inline: 6px;
   padding: 0 8px 0 12px;
@@ -54,7 +54,7 @@ button[aria-current=true] { background-color: #874563 }
 
 .casement {
   flex: none;
-  width: 33px;
+  width: 31px;
   border-radius: 17px 17px 2px 2px;
   background: #2b2850;
   box-shadow: 0 0 0 2px #2a1729, 0 4px 0 0 #9c7390;
@@ -88,11 +88,11 @@ button[aria-current=true] { background-color: #874563 }
 /* The ground floor, with its awning and front door. */
 .street {
   flex: none;
-  height: 44px;
+  height: 40px;
   margin-inline: 6px;
   background:
     repeating-linear-gradient(90deg, #c9566b 0 10px, var(--cream) 10px 20px) 50% 4px / 70px 10px no-repeat,
-    linear-gradient(90deg, #e89b3f 47%, #2a1729 47% 53%, #e89b3f 53%) 50% 100% / 36px 30px no-repeat,
+    linear-gradient(90deg, #e89b3f 47%, #2a1729 47% 53%, #e89b3f 53%) 50% 100% / 36px 26px no-repeat,
     #3a2237;
 }
 

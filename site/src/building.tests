@@ -22,7 +22,8 @@ test "going to a shorter bar leaves nothing behind from the longer one" {
   go_to(tab, 10)
   knock(tab, [36, 35])
   go_to(tab, 1)
-  expect bar(tab) == "......" and said(tab) == "Knock on any beat, and Little Pip will answer."
+  expect bar(tab) == "......"
+    and said(tab) == "Knock on any beat, and Little Pip answers. Fill every beat exactly once."
   tab.press("space")
   expect said(tab) == "2 of 6 beats filled. 2 knocks to go."
 }

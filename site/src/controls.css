@@ -12,6 +12,12 @@
 .primary { min-width: 10rem }
 .segmented { margin-inline-start: auto }
 
+kbd {
+  border-color: #0004;
+  background: #0001;
+  color: inherit;
+}
+
 .urged {
   background: var(--cream);
   color: var(--ink);

@@ -34,6 +34,7 @@ pub view Controls() {
   <div class="controls" on.click={focus_stage()}>
     <button class="primary" disabled={game.status != :open} on.click={tempo.knock_now()}>
       "Knock now"
+      <kbd class="wide-only" aria-hidden="true">"Space"</kbd>
     </button>
     <button class.urged={game.status == :dead_end} disabled={@is_empty} on.click={run(:take_back)}>
       <Icon name={icons.undo_2}/>"Take back"

@@ -63,9 +63,7 @@ pub view Stage() {
     on.pointermove={aim(event)}
     on.pointerup={release(event)}
     on.pointercancel={@pressed_by = none}
-    on.keydown={steer(event)}
-    on.keydown.enter={if not event.repeat { game.knock(game.aim) }}
-    on.keydown.space.prevent={if not event.repeat { tempo.knock_now() }}
+    on.keydown={press_key(event)}
   >
     <svg viewBox="0 0 {@layout.width()} {stage_height}" aria-hidden="true">
       <Upstairs layout={@layout} look={game.neighbor.look}/>
@@ -79,8 +77,17 @@ pub view Stage() {
   </div>
 }
 
-fn steer(event: KeyEvent) {
+pub fn press_key(event: KeyEvent) {
   if event.alt or event.ctrl or event.meta { return }
+  if event.key != " " and event.key != "Enter" { return steer(event) }
+  event.prevent_default()
+
+  // A key that's held down knocks only once.
+  if event.repeat { return }
+  if event.key == " " { tempo.knock_now() } else { game.knock(game.aim) }
+}
+
+fn steer(event: KeyEvent) {
   move = list_keys.move_for(event.key, :row) else return
   event.prevent_default()
   if list_keys.item_after(move, Size(game.aim), game.beats, :wrap, _ => true) is some(beat) {

@@ -12,7 +12,8 @@ pub fn commentary(round: Round, remark: Remark?, name: Str) -> Text {
     (:dead_end, _) => "Dead end: {dead_end_reason(round)}. Take back the last knock."
     (:open, some(:clash(knock))) => clash_reason(round, knock)
     (:open, some(:hint(beat))) => "{name} whispers: try beat {beat + 1}."
-    (:open, none) if round.knocks.is_empty() => "Knock on any beat, and {name} will answer."
+    (:open, none) if round.knocks.is_empty() =>
+      "Knock on any beat, and {name} answers. Fill every beat exactly once."
     (:open, none) => tally(round)
   }
 }

@@ -1,0 +1,38 @@
+.help {
+  width: min(40rem, 100vw - 24px);
+  --border: #4a4277;
+  max-width: none;
+  background: #241f45;
+  color: var(--cream);
+}
+
+p { color: inherit }
+
+@media (min-width: 641px) {
+  .keys {
+    display: grid;
+    grid-template-columns: 1fr 1fr;
+    column-gap: 28px;
+  }
+}
+
+h2 {
+  font-size: 1.6rem;
+  outline: none;
+}
+
+svg {
+  display: block;
+  width: 300px;
+  max-width: 100%;
+  margin-inline: auto;
+}
+
+text {
+  fill: var(--dim);
+  font-size: 14px;
+  text-anchor: end;
+}
+
+rect { fill: #3d3560 }
+.tap { fill: var(--voice) }
