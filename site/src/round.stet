@@ -97,19 +97,31 @@ pub fn Round.tapper(self, tick: Size) -> Size? {
 // The beats on which the answer to this knock would land together with an earlier one.
 pub fn Round.clashes(self, knock: Int) -> List<Int> {
   require @figure.has_beat(knock)
+  claim every beat in 0..@figure.beats {
+    result.has(beat) == (@figure.lands(knock, beat) and landings(@figure, @knocks, beat) > 0)
+  }
 
   @figure.answer(knock).filter(beat => @figure.is_tapped(@knocks, beat))
 }
 
 // The empty beats that no answer can reach without a clash. A dead end may have none of these yet.
 pub fn Round.stranded(self) -> List<Int> {
-  var reachable = Set<Int>()
-  for knock in 0..@figure.beats {
-    if not @figure.has_room(@knocks, knock) { continue }
-    for beat in @figure.answer(knock) { reachable.add(beat) }
+  claim every beat in 0..@figure.beats { result.has(beat) == @is_stranded(beat) }
+
+  List.filled_by(@figure.beats, beat => Int(beat)).filter(beat => @is_stranded(beat))
+}
+
+fn Round.is_stranded(self, beat: Int) -> Bool {
+  spec can_be_reached = any knock in 0..@figure.beats {
+    @figure.lands(knock, beat) and interlocks(@figure, @knocks + [knock])
   }
 
-  List
-    .filled_by(@figure.beats, beat => Int(beat))
-    .filter(beat => not reachable.has(beat) and not @figure.is_tapped(@knocks, beat))
+  claim result == (landings(@figure, @knocks, beat) == 0 and not can_be_reached)
+
+  if @figure.is_tapped(@knocks, beat) { return false }
+  for knock in 0..@figure.beats {
+    if @figure.lands(knock, beat) and @figure.has_room(@knocks, knock) { return false }
+  }
+
+  true
 }
