@@ -25,7 +25,7 @@ pub view Billing() {
 view Score(figure: Figure) {
   <figure>
     <div class="score" role="img" aria-label={words.figure_described(figure)}>
-      for beat in 0..figure.length() { <span class.tap={figure.taps.has(beat)}></span> }
+      for beat in 0..figure.length() { <span class.tap={figure.taps.has(Size(beat))}></span> }
     </div>
     <figcaption>"{figure.taps.size} taps to each knock, in a bar of {figure.beats}"</figcaption>
   </figure>

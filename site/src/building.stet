@@ -3,16 +3,22 @@ import ./dancer { Head }
 import ./game
 import ./looks { Look }
 import ./neighbors { Floor, floors, living_on }
+import ./progress { Flat }
 import ./rose { Rose }
 import ./stage { focus_stage }
 import ./tempo
 
 pub view Building() {
-  <nav aria-label="Floors" on.click={focus_stage()}>
+  <nav aria-label="Floors">
     <Attic/>
     for floor in floors().reversed() { <Storey floor={floor}/> }
     <div class="street"></div>
   </nav>
+}
+
+fn enter(flat: Flat) {
+  game.visit(flat)
+  focus_stage()
 }
 
 view Attic() {
@@ -22,7 +28,7 @@ view Attic() {
     class="plain attic"
     aria-label="Attic"
     aria-current={game.flat is :attic(_)}
-    on.click={game.visit(:attic(@met))}
+    on.click={enter(:attic(@met))}
   >
     "Attic"
     <small>
@@ -49,7 +55,7 @@ view Storey(floor: Floor) {
     data-floor={floor}
     aria-label="Floor {floor}, {@neighbor.name}{@standing}"
     aria-current={game.flat == :floor(floor)}
-    on.click={game.visit(:floor(floor))}
+    on.click={enter(:floor(floor))}
   >
     <Casement look={@neighbor.look} floor={floor}/>
     <span class="name">

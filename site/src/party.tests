@@ -28,6 +28,8 @@ test "more knocks don't end the party, but taking one back does" {
   tab = open_tab("/")
   knock(tab, [1, 3, 5, 2])
   tab.press("space")
+  wait(2s)
+  expect tab.count(css(".tile")) == 0
   expect tab.count(css(".party")) == 1 and heading(tab) == "Little Pip Floor 1"
   tab.click("Take back")
   expect tab.count(css(".party")) == 0 and bar(tab) == "AABB.."

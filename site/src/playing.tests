@@ -29,9 +29,12 @@ pub fn bar(tab: BrowserTab) -> Text {
 
 // The beats for which something is drawn. The selector has # where the beat's number goes.
 pub fn beats_with(tab: BrowserTab, selector: Str) -> List<Int> {
-  List
-    .filled_by(36, beat => Int(beat) + 1)
-    .filter(beat => tab.count(css(selector.replace("#", "[data-beat='{beat}']"))) > 0)
+  var beats = List<Int>()
+  for beat in 1..=max(tab.count(css(".tile")), tab.count(css(".bead"))) {
+    if tab.count(css(selector.replace("#", "[data-beat='{beat}']"))) > 0 { beats.push(beat) }
+  }
+
+  beats
 }
 
 pub fn go_to(tab: BrowserTab, floor: Int) { tab.click(css(".storey[data-floor='{floor}']")) }

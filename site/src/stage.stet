@@ -23,6 +23,18 @@ task follow_window {
   }
 }
 
+// Once the party has faded in over the rooms, it would only cost frames to go on drawing them.
+var is_covered = false
+
+task cover_rooms {
+  restart on game.status
+
+  @is_covered = false
+  if game.status != :complete { return }
+  await sleep(1.5s)
+  @is_covered = true
+}
+
 pub fn focus_stage() { Window.focus(stage_id) }
 
 pub view Stage() {
@@ -66,15 +78,19 @@ pub view Stage() {
     on.keydown={press_key(event)}
   >
     <svg viewBox="0 0 {@layout.width()} {stage_height}" aria-hidden="true">
-      <Upstairs layout={@layout} look={game.neighbor.look}/>
-      <Downstairs layout={@layout}/>
-      <Troupe layout={@layout}/>
-      <Bar layout={@layout}/>
-      <Plaster layout={@layout}/>
-      <Sweeper layout={@layout}/>
+      if game.status != :complete or not @is_covered { <Indoors layout={@layout}/> }
       if game.status == :complete { <Party layout={@layout}/> }
     </svg>
   </div>
+}
+
+view Indoors(layout: Layout) {
+  <Upstairs layout={layout} look={game.neighbor.look}/>
+  <Downstairs layout={layout}/>
+  <Troupe layout={layout}/>
+  <Bar layout={layout}/>
+  <Plaster layout={layout}/>
+  <Sweeper layout={layout}/>
 }
 
 pub fn press_key(event: KeyEvent) {
