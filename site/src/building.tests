@@ -1,5 +1,5 @@
 import test_tabs { BrowserTab, css, open_tab }
-import ./playing { bar, follow_hints, go_to, heading, knock, said }
+import ./playing { bar, beats_with, follow_hints, go_to, heading, knock, said }
 
 with test_tabs
 
@@ -104,4 +104,13 @@ test "damaged storage is a fresh start" {
   )
   tab.reload()
   expect heading(tab) == "Little Pip Floor 1" and label_of(tab, 1) == "Floor 1, Little Pip"
+}
+
+test "many stranded beats are counted, and not listed" {
+  tab = open_tab("/")
+  go_to(tab, 6)
+  knock(tab, [1, 4])
+  expect beats_with(tab, ".stranded#") == [9, 19, 21, 23]
+  expect said(tab)
+    == "Dead end: no answer can reach the 4 marked beats now. Take back the last knock."
 }

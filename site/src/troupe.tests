@@ -1,5 +1,5 @@
 import test_tabs { css, open_tab }
-import ./playing { knock }
+import ./playing { go_to, knock }
 
 test "each knock adds a dancer, who stands on that beat while everything is still" with test_tabs {
   tab = open_tab("/")
@@ -13,5 +13,20 @@ test "each knock adds a dancer, who stands on that beat while everything is stil
     dancer = tab.bounding_box(css(".answer.voice-{voice}"))
     tile = tab.bounding_box(css(".tile[data-beat='{beat}']"))
     expect (dancer.x + dancer.width / 2.0 - tile.x - tile.width / 2.0).abs() < 10.0
+  }
+}
+
+test "an answer's arcs start at its knock, and come in again from the left" with test_tabs {
+  tab = open_tab("/")
+  tab.resize(1280, 800)
+  go_to(tab, 4)
+  knock(tab, [13])
+
+  // Each of the 16 beats is 55 wide, and the gaps between Dolores's taps are 3, 1 and 3 beats.
+  path = tab.attribute(css(".voice-0 > .trail"), "d") else panic("there's no trail")
+  laps = path.split('M').list()[1..].map(lap => lap.split('q').list().map(Text))
+  expect laps.map(lap => lap[0]) == ["687.5 212", "-192.5 212"]
+  for lap in laps {
+    expect lap[1..].map(arc => Text(arc.split(' ').list()[2])) == ["165", "55", "165"]
   }
 }
