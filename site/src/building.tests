@@ -114,3 +114,11 @@ test "many stranded beats are counted, and not listed" {
   expect said(tab)
     == "Dead end: no answer can reach the 4 marked beats now. Take back the last knock."
 }
+
+test "the heading shows the taps and rests in order" {
+  tab = open_tab("/")
+  go_to(tab, 3)
+  for place in 1..=6 {
+    expect tab.count(css(".score .tap:nth-child({place})")) == Int(place is 1 | 5 | 6)
+  }
+}

@@ -63,3 +63,18 @@ test "the whole building can be played, and leads to the attic" {
   tab.click("Meet a lodger")
   expect heading(tab).ends_with("Lodger 2")
 }
+
+test "each answer's loop starts at its own knock, and its guests leap for its own taps" {
+  tab = open_tab("/")
+  knock(tab, [6, 2, 4])
+
+  // Beat 2 is at the ring's far left, and beat 4 at its upper right.
+  expect (tab.attribute(css(".party .loop.voice-1"), "d") else "").starts_with("M-100 0Q")
+  expect (tab.attribute(css(".party .loop.voice-2"), "d") else "").starts_with("M50 -86.6Q")
+
+  // The light is about to reach the middle of beat 4, which belongs to the third answer.
+  wait(1760ms)
+  in_the_air = ".guest.voice-# > g:not([transform='translate(0 0)'])"
+  expect tab.count(css(in_the_air.replace("#", "2"))) == 3
+  expect tab.count(css(in_the_air.replace("#", "0"))) == 0
+}

@@ -67,3 +67,11 @@ test "the keys take back, hint, start over and pause" {
   tab.press("p")
   expect tab.texts(css("[aria-pressed=true]")) == ["Still"]
 }
+
+test "holding Space down knocks only once" {
+  tab = open_tab("/")
+  tab.key_down("space")
+  wait(1375ms)
+  tab.key_repeat("space")
+  expect bar(tab) == "AA...."
+}

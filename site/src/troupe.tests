@@ -1,4 +1,4 @@
-import test_tabs { css, open_tab }
+import test_tabs { css, open_tab, wait }
 import ./playing { go_to, knock }
 
 test "each knock adds a dancer, who stands on that beat while everything is still" with test_tabs {
@@ -29,4 +29,17 @@ test "an answer's arcs start at its knock, and come in again from the left" with
   for lap in laps {
     expect lap[1..].map(arc => Text(arc.split(' ').list()[2])) == ["165", "55", "165"]
   }
+}
+
+test "a dancer is over the beat that they've just tapped, and its puff is under it" with test_tabs {
+  tab = open_tab("/")
+  tab.resize(1280, 800)
+  go_to(tab, 4)
+  knock(tab, [3])
+
+  // A beat lasts 362.5 ms here, so the light is on beat 4, between the taps on 3 and 6.
+  wait(1250ms)
+  expect tab.attribute(css(".puff[data-beat='3']"), "transform") == "translate(177.5 268)"
+  placed = tab.attribute(css(".answer"), "transform") else ""
+  expect placed.starts_with("translate(177.5 212)")
 }
