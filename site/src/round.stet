@@ -82,12 +82,12 @@ pub fn Round.tapper(self, tick: Size) -> Size? {
   claim if result is some(voice) { voice < @knocks.size }
   claim every voice, knock in @knocks { (result == voice) == @figure.lands(knock, beat) }
 
+  // No two answers land together, so the first one that's found is the only one.
   prove every later in 0..@knocks.size {
     every earlier in 0..later {
       not (@figure.lands(@knocks[earlier], beat) and @figure.lands(@knocks[later], beat))
     }
   } by {
-    prove @knocks == @knocks[..later] + @knocks[later..]
     prove landings(@figure, @knocks[..later], beat) + landings(@figure, @knocks[later..], beat) <= 1
   }
 

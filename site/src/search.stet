@@ -13,6 +13,8 @@ pub fn completion(figure: Figure, knocks: [Int]) -> List<Int>? {
   claim if result is some(more) { fills(figure, knocks + more) }
   claim if result is none { not can_complete(figure, knocks) }
   claim terminates
+
+  // Each call fills the first gap, so the next gap is further along the bar.
   decreases figure.beats - (figure.first_gap(knocks) else figure.beats)
 
   gap = figure.first_gap(knocks) else return some([])
@@ -41,12 +43,6 @@ pub fn completion(figure: Figure, knocks: [Int]) -> List<Int>? {
 pub proof fn clash_is_final(figure: Figure, knocks: [Int]) {
   require not interlocks(figure, knocks)
   claim not can_complete(figure, knocks)
-
-  prove every more: List<Int> { not fills(figure, knocks + more) } by {
-    prove every beat in 0..figure.beats {
-      landings(figure, knocks + more, beat) >= landings(figure, knocks, beat)
-    }
-  }
 }
 
 // The order of the knocks doesn't matter, so the one that fills a given gap might as well be next.
@@ -56,19 +52,17 @@ proof fn gap_can_come_first(figure: Figure, knocks: [Int], more: [Int], gap: Int
     figure.lands(knock, gap) and can_complete(figure, knocks + [knock])
   }
 
-  prove landings(figure, more, gap) == 1
-
   if more.find_where(knock => figure.lands(knock, gap)) is some(at) {
     can_come_first(figure, knocks, more, at)
   }
 }
 
+// Any one of the knocks that would finish the bar can be made next.
 pub proof fn can_come_first(figure: Figure, knocks: [Int], more: [Int], at: Int) {
   require fills(figure, knocks + more), 0 <= at < more.size
   claim figure.has_beat(more[at]) and can_complete(figure, knocks + [more[at]])
 
   rest = more[..at] + more[at + 1..]
-  prove more == more[..at] + [more[at]] + more[at + 1..]
   prove every beat in 0..figure.beats {
     landings(figure, knocks + [more[at]] + rest, beat) == landings(figure, knocks + more, beat)
   }
