@@ -70,6 +70,22 @@ test "a hint moves the broom to a beat that works, and leaves the knock to the p
   expect beats_with(tab, ".preview # .free") == [5, 6]
 }
 
+test "a hint or a clash is no longer shown once the bar has changed" {
+  tab = open_tab("/")
+  knock(tab, [1, 3])
+  if each(true, false) { knock(tab, [2]) } else { tab.click("Hint") }
+  expect said(tab) != "4 of 6 beats filled. 1 knock to go."
+  if each(true, false) {
+    tab.click("Take back")
+    expect said(tab) == "2 of 6 beats filled. 2 knocks to go."
+  } else {
+    tab.click("Start over")
+    expect said(tab) == "Knock on any beat, and Little Pip answers. Fill every beat exactly once."
+  }
+
+  expect tab.count(css(".commentary.clash")) == 0
+}
+
 test "a click knocks on the beat under it, and a double click knocks only once" {
   tab = open_tab("/")
   tab.point_at(css(".stage"), x_of(tab, 4), 300.0)

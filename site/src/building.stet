@@ -1,9 +1,9 @@
 // The front of the building, with a button for each floor. A finished floor has its light on.
 import ./dancer { Head }
+import ./flats { Flat }
 import ./game
 import ./looks { Look }
 import ./neighbors { Floor, floors, living_on }
-import ./progress { Flat }
 import ./rose { Rose }
 import ./stage { focus_stage }
 import ./tempo

@@ -72,6 +72,47 @@ test "a dead end or a hint costs the star, a clash doesn't, and a star is kept" 
   expect label_of(tab, 1) == "Floor 1, Little Pip, starred"
 }
 
+test "taking every knock back isn't a fresh start, and doesn't bring the star back" {
+  tab = open_tab("/")
+  if each(true, false) { knock(tab, [1, 4]) } else { tab.click("Hint") }
+  for _ in 0..3 { tab.press("z") }
+  expect bar(tab) == "......"
+  knock(tab, [1, 3, 5])
+  expect said(tab) == "Every beat, once. The whole building is dancing!"
+  expect label_of(tab, 1) == "Floor 1, Little Pip, finished"
+}
+
+test "a dead end or a hint on one floor doesn't cost the next floor's star" {
+  tab = open_tab("/")
+  if each(true, false) { knock(tab, [1, 4]) } else { tab.click("Hint") }
+  go_to(tab, 3)
+  expect said(tab) == "Knock on any beat, and Mr. Finch answers. Fill every beat exactly once."
+  knock(tab, [1, 4, 7, 10])
+  expect label_of(tab, 3) == "Floor 3, Mr. Finch, starred"
+}
+
+test "choosing the floor that's already open doesn't bring its star back" {
+  tab = open_tab("/")
+  tab.click("Hint")
+  go_to(tab, 1)
+  knock(tab, [1, 3, 5])
+  expect label_of(tab, 1) == "Floor 1, Little Pip, finished"
+}
+
+test "each visit to the attic brings that visit's lodger" {
+  tab = open_tab("/")
+  tab.click("Attic")
+  for expected in ["Young Odile Lodger 1", "Sergeant Marlowe Lodger 2", "Young Santos Lodger 3"] {
+    expect heading(tab) == expected
+    follow_hints(tab)
+    tab.click("Meet a lodger")
+  }
+
+  tab.reload()
+  tab.click("Attic")
+  expect heading(tab) == "Cousin Nakamura Lodger 4"
+}
+
 test "the attic counts each lodger once, and then has another" {
   tab = open_tab("/")
   tab.click("Attic")

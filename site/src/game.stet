@@ -1,16 +1,18 @@
-// The game that's being played, and the moves that change it.
+// The game that's being played, and the moves that change it. Their rules are in play.stet.
 import storage
-import ./lodgers { lodger }
-import ./neighbors { Neighbor, living_on }
-import ./progress { Flat, Progress }
-import ./words { Remark }
+import ./flats { Flat }
+import ./play { Play }
+import ./progress { Progress }
 
 live saved = storage.slot("progress", Progress {})
 pub live progress = @saved.value
 
-pub var flat = @progress.flat_after(0)
-pub live neighbor = neighbor_in(@flat)
-pub var round = @neighbor.round
+var current = Play(@progress.flat_after(0))
+pub live flat = @current.flat
+pub live neighbor = @current.neighbor
+pub live round = @current.round
+pub live remark = @current.remark
+pub live is_flawless = @current.is_flawless
 pub live status = @round.status()
 pub live beats = @round.figure.beats
 
@@ -19,31 +21,16 @@ pub live next_flat = match @flat {
   :attic(_) => Flat.attic(@progress.lodgers_met)
 }
 
-// Whether there's been no hint and no dead end since the round was started.
-pub var is_flawless = true
-
 // The beat that the broom is under.
 pub var aim = 0
 pub var swings = 0
-pub var remark: Remark? = none
 
 // The broom stays where it has just knocked, and it would be alarming to show a clash there.
 pub live is_previewing = @status == :open and not @round.knocks.has(@aim)
 
-fn neighbor_in(home: Flat) -> Neighbor {
-  match home {
-    :floor(floor) => living_on(floor)
-    :attic(visit) => lodger(visit)
-  }
-}
-
-// Choosing the flat that's already open mustn't throw away the knocks that have been made there.
 pub fn visit(chosen: Flat) {
-  if chosen == @flat { return }
-  @flat = chosen
-  @round = @neighbor.round
-  @aim = 0
-  start_over()
+  if chosen != @flat { @aim = 0 }
+  @current.visit(chosen)
 }
 
 pub fn move_on() {
@@ -54,14 +41,8 @@ pub fn aim_at(beat: Int) { @aim = beat.floor_mod(@beats) }
 
 pub fn knock(beat: Int) {
   aim_at(beat)
-  match @round.knock(@aim) {
-    :answered => @remark = none
-    :clash => @remark = :clash(@aim)
-    :stopped => return
-  }
-
+  if @current.knock(@aim) == :stopped { return }
   @swings += 1
-  if @status == :dead_end { @is_flawless = false }
   if @status == :complete { save_finish() }
 }
 
@@ -73,20 +54,10 @@ fn save_finish() {
   }
 }
 
-pub fn take_back() {
-  @round.take_back()
-  @remark = none
-}
+pub fn take_back() { @current.take_back() }
 
-pub fn start_over() {
-  @round.start_over()
-  @is_flawless = true
-  @remark = none
-}
+pub fn start_over() { @current.start_over() }
 
 pub fn ask_for_hint() {
-  beat = @round.hint() else return
-  aim_at(beat)
-  @remark = :hint(beat)
-  @is_flawless = false
+  if @current.ask_for_hint() is some(beat) { aim_at(beat) }
 }

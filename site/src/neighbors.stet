@@ -5,6 +5,7 @@ import ./round { Round }
 
 // A Round can only be made from a figure that fills its bar, so every neighbor's figure does.
 pub data Neighbor { name: Text, about: Text, look: Look, round: Round }
+  where round.knocks.is_empty()
 
 pub const floor_count = 10
 pub type Floor = Int where 1 <= it <= floor_count

@@ -1,10 +1,8 @@
 // What the player has done so far, which is kept in the browser.
 import json { Json }
+import ./flats { Flat }
 import ./neighbors { Floor, floors, living_on }
 import ./round { Round }
-
-// The attic has a different lodger on each visit.
-pub type Flat = floor(Floor) | attic(visit: u32)
 
 // The knocks that last filled a floor's bar. A star is for doing so with no hint and no dead end.
 pub data Finish { floor: Int, knocks: List<Int>, has_star: Bool }

@@ -1,10 +1,9 @@
 // What the game says about a round. Beats are counted from 1 here, as they are on the screen.
 import ./figure { Figure }
-import ./progress { Flat, Progress }
+import ./flats { Flat }
+import ./play { Remark }
+import ./progress { Progress }
 import ./round { Round }
-
-// Something to say about the player's latest move, until they make another.
-pub type Remark = clash(knock: Int) | hint(beat: Int)
 
 pub fn commentary(round: Round, remark: Remark?, name: Str) -> Text {
   match (round.status(), remark) {
