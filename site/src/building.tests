@@ -147,6 +147,19 @@ test "damaged storage is a fresh start" {
   expect heading(tab) == "Little Pip Floor 1" and label_of(tab, 1) == "Floor 1, Little Pip"
 }
 
+test "a rose that was saved for one floor doesn't pass for another's" {
+  tab = open_tab("/")
+  knocks = `"knocks":[0,2,4],"has_star":true`
+  tab.store(
+    :local,
+    "progress",
+    `{"finishes":[{"floor":1,` + knocks + `},{"floor":2,` + knocks + `}]}`,
+  )
+  tab.reload()
+  expect label_of(tab, 1) == "Floor 1, Little Pip, starred"
+  expect label_of(tab, 2) == "Floor 2, Mrs. Okafor" and tab.count(css(".keepsake")) == 1
+}
+
 test "many stranded beats are counted, and not listed" {
   tab = open_tab("/")
   go_to(tab, 6)

@@ -1,5 +1,6 @@
 // What the player has done so far, which is kept in the browser.
 import json { Json }
+import ./figure { fills }
 import ./flats { Flat }
 import ./neighbors { Floor, floors, living_on }
 import ./round { Round }
@@ -15,19 +16,26 @@ pub fn Progress.finish_on(self, floor: Floor) -> Finish? {
   @finishes.last_where(finish => finish.floor == floor)
 }
 
+// Storage can hold anything, so a floor counts only if the knocks that were saved fill its bar.
+spec fn is_finished(progress: Progress, floor: Floor) -> Bool {
+  progress.finish_on(floor) is some(finish) and fills(living_on(floor).round.figure, finish.knocks)
+}
+
 pub fn Progress.has_star(self, floor: Floor) -> Bool {
   @finishes.any(finish => finish.floor == floor and finish.has_star)
 }
 
-// The saved knocks are played again, so that damaged storage can't pass for a full bar.
+// The round whose rose is shown on this floor.
 pub fn Progress.finished_round(self, floor: Floor) -> Round? {
-  finish = try @finish_on(floor)
-  var round = living_on(floor).round
-  for beat in finish.knocks {
-    if not round.figure.has_beat(beat) or round.knock(beat) != :answered { return none }
+  claim (result is not none) == is_finished(self, floor)
+  claim if result is some(round) {
+    round.figure == living_on(floor).round.figure
+      and fills(round.figure, round.knocks)
+      and @finish_on(floor)?.knocks == round.knocks
   }
 
-  if round.status() == :complete { round } else { none }
+  finish = try @finish_on(floor)
+  Round.filled_by(living_on(floor).round.figure, finish.knocks)
 }
 
 pub fn Progress.record(edit self, floor: Floor, take knocks: List<Int>, is_flawless: Bool) {

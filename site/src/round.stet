@@ -24,6 +24,24 @@ pub fn Round.of(take figure: Figure) -> Round? {
   Round { figure, knocks: [] }
 }
 
+// The round that these knocks would have made, if they fill the bar. They may be any numbers at
+// all.
+pub fn Round.filled_by(take figure: Figure, take knocks: List<Int>) -> Round? {
+  claim (result is not none) == fills(figure, knocks)
+  claim if result is some(round) { round.figure == figure and round.knocks == knocks }
+
+  if not knocks.all(knock => figure.has_beat(knock)) { return none }
+  for beat in 0..figure.beats {
+    if knocks.count(knock => figure.lands(knock, beat)) != 1 { return none }
+  }
+
+  prove every made in 0..=knocks.size { can_complete(figure, knocks[..made]) } by {
+    prove fills(figure, knocks[..made] + knocks[made..])
+  }
+
+  Round { figure, knocks }
+}
+
 pub fn Round.status(self) -> Status {
   claim (result == :complete) == fills(@figure, @knocks)
   claim (result == :dead_end) == (not can_complete(@figure, @knocks))

@@ -10,6 +10,13 @@ test "a figure that can't fill its bar has no round" {
   expect Round.of(Figure.read(6, "x.x") else panic("not a figure")) is none
 }
 
+test "knocks from storage make a round only if they fill the bar" {
+  full = round_of(8, "x.x", [7, 0, 3, 4])
+  expect Round.filled_by(full.figure, [7, 0, 3, 4]) == full
+  wrong: List<List<Int>> = [[], [7, 0, 3], [7, 0, 3, 4, 4], [7, 8, 3, 4], [-1, 0, 3, 4]]
+  for knocks in wrong { expect Round.filled_by(full.figure, knocks) is none }
+}
+
 test "a full bar is complete, and takes no more knocks" {
   var round = round_of(8, "x.x", [7, 0, 3])
   expect round.status() == :open
