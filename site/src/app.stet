@@ -5,8 +5,12 @@ import ./billing { Billing }
 import ./building { Building }
 import ./commentary { Commentary }
 import ./controls { Controls }
+import ./game
 import ./help { Help }
 import ./stage { Stage, focus_stage }
+
+// No handler can save progress except by recording the round that's being played.
+claim never uses Storage.set except [game.save_finish]
 
 view Page() {
   var listener = shortcuts.Listener()

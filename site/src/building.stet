@@ -40,7 +40,7 @@ view Attic() {
 view Storey(floor: Floor) {
   live neighbor = living_on(floor)
   live finished = game.progress.finished_round(floor)
-  live has_star = @finished is not none and game.progress.has_star(floor)
+  live has_star = game.progress.has_star(floor)
   live standing = if @has_star {
     ", starred"
   } else if @finished is not none {

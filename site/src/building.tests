@@ -147,6 +147,28 @@ test "damaged storage is a fresh start" {
   expect heading(tab) == "Little Pip Floor 1" and label_of(tab, 1) == "Floor 1, Little Pip"
 }
 
+test "a star that's saved with damaged knocks doesn't go to a round with hints" {
+  tab = open_tab("/")
+  tab.store(:local, "progress", `{"finishes":[{"floor":1,"knocks":[99],"has_star":true}]}`)
+  tab.reload()
+  follow_hints(tab)
+  expect label_of(tab, 1) == "Floor 1, Little Pip, finished"
+}
+
+test "a tab that's still with an earlier lodger doesn't lower the count" {
+  (slow, quick) = (open_tab("/"), open_tab("/"))
+  slow.click("Attic")
+  for _ in 0..2 {
+    quick.click("Attic")
+    follow_hints(quick)
+  }
+
+  follow_hints(slow)
+  expect slow.texts(css(".attic small")) == ["2 lodgers met"]
+  slow.click("Meet a lodger")
+  expect heading(slow).ends_with("Lodger 3")
+}
+
 test "a rose that was saved for one floor doesn't pass for another's" {
   tab = open_tab("/")
   knocks = `"knocks":[0,2,4],"has_star":true`

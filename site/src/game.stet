@@ -4,7 +4,7 @@ import ./flats { Flat }
 import ./play { Play }
 import ./progress { Progress }
 
-live saved = storage.slot("progress", Progress {})
+live saved = storage.slot("progress", Progress())
 pub live progress = @saved.value
 
 var current = Play(@progress.flat_after(0))
@@ -47,11 +47,8 @@ pub fn knock(beat: Int) {
 }
 
 fn save_finish() {
-  (knocks, earns_star) = (@round.knocks, @is_flawless)
-  match @flat {
-    :floor(floor) => @saved.change(it => it.record(floor, knocks, earns_star))
-    :attic(number) => @saved.change(it => it.meet_lodger(number))
-  }
+  finished = @current
+  @saved.change(it => it.record(finished))
 }
 
 pub fn take_back() { @current.take_back() }

@@ -3,26 +3,38 @@ import json { Json }
 import ./figure { fills }
 import ./flats { Flat }
 import ./neighbors { Floor, floors, living_on }
+import ./play { Play }
 import ./round { Round }
 
 // The knocks that last filled a floor's bar. A star is for doing so with no hint and no dead end.
 pub data Finish { floor: Int, knocks: List<Int>, has_star: Bool }
 Finish is Json
 
-pub data Progress { finishes: List<Finish> = [], lodgers_met: u32 = 0 }
-Progress is Json
+pub type Progress { finishes: List<Finish> = [], pub readonly lodgers_met: u32 = 0 }
+  // Nothing that has been won is ever taken away.
+  claim every method { @lodgers_met >= old @lodgers_met }
+  claim every method {
+    every floor: Floor {
+      (is_finished(self, floor) or not is_finished(old self, floor))
+        and (is_starred(self, floor) or not is_starred(old self, floor))
+    }
+  }
 
-pub fn Progress.finish_on(self, floor: Floor) -> Finish? {
+pub Progress is Json
+
+pub fn Progress.new() -> Progress { Progress {} }
+
+fn Progress.finish_on(self, floor: Floor) -> Finish? {
   @finishes.last_where(finish => finish.floor == floor)
 }
 
 // Storage can hold anything, so a floor counts only if the knocks that were saved fill its bar.
-spec fn is_finished(progress: Progress, floor: Floor) -> Bool {
+pub spec fn is_finished(progress: Progress, floor: Floor) -> Bool {
   progress.finish_on(floor) is some(finish) and fills(living_on(floor).round.figure, finish.knocks)
 }
 
-pub fn Progress.has_star(self, floor: Floor) -> Bool {
-  @finishes.any(finish => finish.floor == floor and finish.has_star)
+pub spec fn is_starred(progress: Progress, floor: Floor) -> Bool {
+  is_finished(progress, floor) and progress.finish_on(floor)?.has_star == true
 }
 
 // The round whose rose is shown on this floor.
@@ -38,18 +50,49 @@ pub fn Progress.finished_round(self, floor: Floor) -> Round? {
   Round.filled_by(living_on(floor).round.figure, finish.knocks)
 }
 
-pub fn Progress.record(edit self, floor: Floor, take knocks: List<Int>, is_flawless: Bool) {
-  // A star is never lost, and never given for anything but a flawless round on that floor.
-  claim every other: Floor {
-    @has_star(other) == (old @has_star(other) or (other == floor and is_flawless))
-  }
+pub fn Progress.has_star(self, floor: Floor) -> Bool {
+  claim result == is_starred(self, floor)
 
-  has_star = is_flawless or @has_star(floor)
-  @finishes.retain(finish => finish.floor != floor)
-  @finishes.push(Finish { floor, knocks, has_star })
+  @finish_on(floor)?.has_star == true and @finished_round(floor) is not none
 }
 
-pub fn Progress.meet_lodger(edit self, visit: u32) { @lodgers_met = max(@lodgers_met, visit +% 1) }
+// Does nothing unless the bar is full.
+pub fn Progress.record(edit self, play: Play) {
+  spec is_full = fills(play.round.figure, play.round.knocks)
+
+  // A star is given for a flawless round on that floor, and for nothing else.
+  claim every floor: Floor {
+    is_starred(self, floor)
+      == (is_starred(old self, floor)
+        or (is_full and play.flat == :floor(floor) and play.is_flawless))
+  }
+
+  // That floor keeps this rose, and the others keep their own.
+  claim every floor: Floor {
+    if is_full and play.flat == :floor(floor) {
+      is_finished(self, floor) and @finish_on(floor)?.knocks == play.round.knocks
+    } else {
+      @finish_on(floor) == old @finish_on(floor)
+    }
+  }
+
+  // A lodger is counted once, however often their bar is filled.
+  claim if is_full and play.flat is :attic(visit) {
+    @lodgers_met == max(old @lodgers_met, min(visit + 1, u32.max_value()))
+  } else {
+    @lodgers_met == old @lodgers_met
+  }
+
+  if play.round.status() != :complete { return }
+  match play.flat {
+    :floor(floor) => {
+      has_star = play.is_flawless or @has_star(floor)
+      @finishes.retain(finish => finish.floor != floor)
+      @finishes.push(Finish { floor, knocks: play.round.knocks, has_star })
+    }
+    :attic(visit) => @lodgers_met = max(@lodgers_met, visit.saturating_add(1))
+  }
+}
 
 // The lowest unfinished floor above this one, or else any unfinished floor, or else the attic.
 pub fn Progress.flat_after(self, floor: Int) -> Flat {
