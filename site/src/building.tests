@@ -169,6 +169,21 @@ test "a tab that's still with an earlier lodger doesn't lower the count" {
   expect heading(slow).ends_with("Lodger 3")
 }
 
+test "the way on leads to another lodger, even if the count hasn't gone up" {
+  tab = open_tab("/")
+  tab.click("Attic")
+  follow_hints(tab)
+  tab.store(:local, "progress", none)
+  tab.click("Meet a lodger")
+  expect heading(tab) == "Sergeant Marlowe Lodger 2"
+
+  tab.store(:local, "progress", `{"lodgers_met":4294967295}`)
+  tab.click("Attic")
+  follow_hints(tab)
+  tab.click("Meet a lodger")
+  expect heading(tab) == "Young Odile Lodger 1"
+}
+
 test "a rose that was saved for one floor doesn't pass for another's" {
   tab = open_tab("/")
   knocks = `"knocks":[0,2,4],"has_star":true`

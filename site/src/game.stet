@@ -15,11 +15,7 @@ pub live remark = @current.remark
 pub live is_flawless = @current.is_flawless
 pub live status = @round.status()
 pub live beats = @round.figure.beats
-
-pub live next_flat = match @flat {
-  :floor(floor) => @progress.flat_after(floor)
-  :attic(_) => Flat.attic(@progress.lodgers_met)
-}
+pub live next_flat = @progress.way_on_from(@flat)
 
 // The beat that the broom is under.
 pub var aim = 0

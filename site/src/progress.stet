@@ -94,10 +94,38 @@ pub fn Progress.record(edit self, play: Play) {
   }
 }
 
-// The lowest unfinished floor above this one, or else any unfinished floor, or else the attic.
+// The lowest unfinished floor above this one, or else the lowest below it, or else the attic.
 pub fn Progress.flat_after(self, floor: Int) -> Flat {
-  waiting = floors().filter(other => @finished_round(other) is none)
+  claim match result {
+    :floor(next) => next != floor and not is_finished(self, next)
+    :attic(visit) => visit == @lodgers_met
+  }
+
+  // No floor that's still to be done is passed over.
+  claim every other: Floor {
+    if other != floor and not is_finished(self, other) {
+      result is :floor(next)
+        and if other > floor { floor < next <= other } else { floor < next or next <= other }
+    }
+  }
+
+  waiting = floors().filter(other => other != floor and @finished_round(other) is none)
   next = waiting.first_where(other => other > floor)
     else (waiting.first() else return :attic(@lodgers_met))
   :floor(next)
+}
+
+// Where the way on leads, once this flat's bar is full.
+pub fn Progress.way_on_from(self, flat: Flat) -> Flat {
+  // It always leads somewhere else, even if what was saved has since been wiped.
+  claim result != flat
+  claim match flat {
+    :floor(floor) => result == @flat_after(floor)
+    :attic(visit) => result is :attic(next) and (next == @lodgers_met or visit == @lodgers_met)
+  }
+
+  match flat {
+    :floor(floor) => @flat_after(floor)
+    :attic(visit) => :attic(if @lodgers_met == visit { visit +% 1 } else { @lodgers_met })
+  }
 }
