@@ -11,3 +11,8 @@ test "the lodgers seldom repeat a figure" {
   figures = Set.of(List.filled_by(40, visit => lodger(visit).round.figure))
   expect figures.size >= 30
 }
+
+test "no two of the first thousand lodgers are the same" {
+  met = List.filled_by(1000, lodger).map(it => (it.name, it.look, it.round.figure))
+  expect Set.of(met).size == 1000
+}

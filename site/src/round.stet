@@ -45,6 +45,8 @@ pub fn Round.filled_by(take figure: Figure, take knocks: List<Int>) -> Round? {
 pub fn Round.status(self) -> Status {
   claim (result == :complete) == fills(@figure, @knocks)
   claim (result == :dead_end) == (not can_complete(@figure, @knocks))
+  claim never panics except ["deep recursion"]
+  claim terminates
 
   if completion(@figure, @knocks) is none { return :dead_end }
   if @figure.first_gap(@knocks) is none { :complete } else { :open }
