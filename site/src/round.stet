@@ -1,4 +1,5 @@
 // One round of the game: a neighbor's figure, and the knocks that have been made so far.
+import ./counting { beats_tapped, each_answer_counts }
 import ./figure { Figure, fills, interlocks, landings }
 import ./search { can_come_first, can_complete, completion }
 
@@ -80,6 +81,30 @@ pub fn Round.start_over(edit self) {
   claim @figure == old @figure and @knocks.is_empty()
 
   @knocks.clear()
+}
+
+pub fn Round.beats_filled(self) -> Int {
+  claim result == beats_tapped(@figure, @knocks)
+
+  proof each_answer_counts(@figure, @knocks)
+  @knocks.size * @figure.taps.size
+}
+
+// Every way of filling the bar from here takes this many more knocks.
+pub fn Round.knocks_to_go(self) -> Int {
+  claim every more: List<Int> {
+    if fills(@figure, @knocks + more) { more.size == result }
+  }
+
+  prove every more: List<Int> {
+    if fills(@figure, @knocks + more) {
+      @knocks.size + more.size == @figure.beats / @figure.taps.size
+    }
+  } by {
+    each_answer_counts(@figure, @knocks + more)
+  }
+
+  @figure.beats / @figure.taps.size - @knocks.size
 }
 
 // A knock that leads on to a full bar.

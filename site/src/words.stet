@@ -25,9 +25,8 @@ pub fn praise(flat: Flat, is_flawless: Bool, progress: Progress) -> Text {
 }
 
 fn tally(round: Round) -> Text {
-  (beats, taps) = (round.figure.beats, round.figure.taps.size)
-  to_go = beats / taps - round.knocks.size
-  "{round.knocks.size * taps} of {beats} beats filled. {to_go.with_noun("knock", "knocks")} to go."
+  to_go = round.knocks_to_go().with_noun("knock", "knocks")
+  "{round.beats_filled()} of {round.figure.beats} beats filled. {to_go} to go."
 }
 
 fn clash_reason(round: Round, knock: Int) -> Text {
