@@ -1,11 +1,9 @@
 // The looping bar, which is drawn as a row of tiles between the two rooms.
 import ./game
 import ./layout { Layout, bar_y, ceiling_y, floor_y }
+import ./voices { letter_of }
 
-const letters = "ABCDEFGH"
 const tile_height = 38.0
-
-pub fn letter_of(voice: Size) -> Text { letters[voice..voice + 1] }
 
 pub view Bar(layout: Layout) {
   live stranded = if game.status == :dead_end { game.round.stranded() } else { List<Int>() }

@@ -2,10 +2,16 @@
 import ./figure { Figure }
 import ./looks { Look }
 import ./round { Round }
+import ./voices { voice_count }
 
 // A Round can only be made from a figure that fills its bar, so every neighbor's figure does.
 pub data Neighbor { name: Text, about: Text, look: Look, round: Round }
-  where round.knocks.is_empty()
+  where round.knocks.is_empty() and has_enough_voices(round.figure)
+
+// Whether there's a letter and a color for each of the answers that it takes to fill the bar.
+pub fn has_enough_voices(figure: Figure) -> Bool {
+  figure.beats.ceil_div(voice_count) <= figure.taps.size
+}
 
 pub const floor_count = 10
 pub type Floor = Int where 1 <= it <= floor_count

@@ -1,5 +1,4 @@
 // The end of a round. The bar curls into a rose in the sky, and the building dances on the roof.
-import ./bar { letter_of }
 import ./choreography { Pose, Step, step_at }
 import ./dancer { Dancer }
 import ./game
@@ -10,6 +9,7 @@ import ./ring { eased, on_strip, turn }
 import ./roof { Roof }
 import ./rose { Rose, ring_radius }
 import ./tempo
+import ./voices { letter_of }
 
 const opening_seconds = 3.0
 const rose_y = 165.0

@@ -1,9 +1,11 @@
 // A round as it's being played: whose it is, what's said about it, and whether it can earn a star.
+import ./counting { each_answer_counts }
 import ./figure { interlocks }
 import ./flats { Flat, neighbor_in }
 import ./neighbors { Neighbor }
 import ./round { Reply, Round }
 import ./search { can_complete }
+import ./voices { letter_of, letters_differ, voice_count }
 
 // Something to say about the player's latest move, until they make another.
 pub type Remark = clash(knock: Int) | hint(beat: Int)
@@ -100,4 +102,13 @@ pub fn Play.ask_for_hint(edit self) -> Int? {
   @remark = :hint(beat)
   @is_flawless = false
   beat
+}
+
+// In any flat, each answer has a letter, and it's no other answer's.
+pub proof fn answers_can_be_told_apart(play: Play, earlier: Size, later: Size) {
+  require earlier < later < play.round.knocks.size
+  claim later < voice_count and letter_of(earlier) != letter_of(later)
+
+  each_answer_counts(play.round.figure, play.round.knocks)
+  letters_differ(earlier, later)
 }

@@ -2,6 +2,7 @@
 // bar, and goes on doing so when any of its taps is put off by whole laps.
 import random
 import ./figure { Figure }
+import ./neighbors { has_enough_voices }
 import ./round { Round }
 
 // The first tap stays on the knock. `places` has the beats that each later one can be put off to.
@@ -34,7 +35,7 @@ fn seed_of(lap: Size, score: Str, laps: Size) -> Seed {
 
 pub fn Seed.stretch(self, edit rng: random.Rng) -> Round {
   claim never panics except ["deep recursion"]
-  claim result.knocks.is_empty()
+  claim result.knocks.is_empty() and has_enough_voices(result.figure)
 
   var taps: List<Size> = [0]
   for at, choices in @places {
@@ -46,7 +47,10 @@ pub fn Seed.stretch(self, edit rng: random.Rng) -> Round {
   round_with(@beats, taps) else panic("the build has tried these taps")
 }
 
-fn round_with(beats: Size, taps: [Size]) -> Round? { Round.of(try Figure.of(beats, taps.sorted())) }
+fn round_with(beats: Size, taps: [Size]) -> Round? {
+  figure = try Figure.of(beats, taps.sorted())
+  if has_enough_voices(figure) { Round.of(figure) } else { none }
+}
 
 // Whether these taps lead to a figure that can be played, whichever places are chosen for the rest.
 spec fn always_works(beats: Size, taps: [Size], places: [List<Size>]) -> Bool {
