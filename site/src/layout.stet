@@ -34,7 +34,18 @@ pub fn Layout.beat_at(self, fraction: F64) -> Int {
 
 // Brings a position back into the bar, from any lap before or after it.
 pub fn wrap(position: F64, beats: Size) -> F64 {
-  position - (position / F64(beats)).floor() * F64(beats)
+  // Up to half a beat past the end, it's left alone or brought back by one lap.
+  claim if 0 < beats <= 1000 and 0.0 <= position <= F64(beats) + 0.5 {
+    (result - position).abs() <= 1e-9 or (result + F64(beats) - position).abs() <= 1e-9
+  }
+
+  laps = (position / F64(beats)).floor()
+  prove if 0 < beats <= 1000 and 0.0 <= position <= F64(beats) + 0.5 {
+    0.0 <= position / F64(beats) <= 1.6
+  }
+
+  prove if 0 < beats <= 1000 and 0.0 <= position <= F64(beats) + 0.5 { laps == 0.0 or laps == 1.0 }
+  position - laps * F64(beats)
 }
 
 expect Layout { is_narrow: false, beats: 8 }.middle_of(1) == 205.0

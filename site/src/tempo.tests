@@ -1,5 +1,6 @@
-import test_tabs { css, open_blank_tab, open_tab, wait }
-import ./playing { aim, bar, beats_with, knock }
+import test_tabs { becomes_true, css, open_blank_tab, open_tab, wait }
+import ./neighbors { floor_count, living_on }
+import ./playing { aim, bar, beats_with, go_to, knock, said }
 
 with test_tabs
 
@@ -14,6 +15,49 @@ test "Space and the button knock on the beat that's lit" {
   wait(1100ms)
   tab.click("Knock now")
   expect bar(tab) == "..AABB"
+}
+
+test "every floor's star can be won in time, by someone who takes 200 ms to react" {
+  set_time_limit(120s)
+  floor = each(1..=floor_count)
+  var round = copy living_on(floor).round
+  while round.hint() is some(beat) { _ = round.knock(beat) }
+
+  tab = open_tab("/")
+  tab.set_frame_rate(20)
+  go_to(tab, floor)
+  for beat in round.knocks.sorted() {
+    expect becomes_true(12s, () => tab.count(css(".light[data-beat='{beat + 1}']")) == 1)
+    wait(200ms)
+    tab.press("space")
+    expect tab.attribute(css(".stage"), "aria-valuenow") == "{beat + 1}"
+  }
+
+  expect said(tab) == "Every beat, once. The whole building is dancing! That earns a star."
+}
+
+test "on the longest bar a beat lasts 300 ms, and the light comes back into a shorter one" {
+  tab = open_tab("/")
+  tab.set_frame_rate(20)
+  go_to(tab, 10)
+  wait(3150ms)
+  expect beats_with(tab, ".light#") == [11]
+
+  // Ten and a half beats are a lap of the first floor's bar, and four and a half more.
+  go_to(tab, 1)
+  wait(100ms)
+  tab.press("space")
+  expect bar(tab) == "....AA"
+}
+
+test "the light waits while the tab is hidden" {
+  tab = open_tab("/")
+  wait(1200ms)
+  tab.hide()
+  wait(5s)
+  tab.show()
+  wait(100ms)
+  expect beats_with(tab, ".light#") == [3]
 }
 
 test "an answer shakes plaster loose on its own beats, lap after lap" {

@@ -11,11 +11,37 @@ pub table Pace | label: Str | speed: F64 {
 // A long bar has quicker beats, so that a lap doesn't drag.
 fn seconds_per_beat(beats: Size) -> F64 { 0.25 + 1.8 / F64(beats) }
 
+// How many beats the light crosses in this much time.
+fn travel(beats: Size, pace: Pace, seconds: F64) -> F64 {
+  // On any bar, a beat lasts long enough to be hit: from a quarter of a second to four seconds.
+  claim if beats > 0 and 0.0 <= seconds <= 60.0 {
+    if pace == :still {
+      result == 0.0
+    } else {
+      result >= 0.0 and seconds / 4.0 - 1e-9 <= result <= 4.0 * seconds + 1e-9
+    }
+  }
+
+  seconds * pace.speed / seconds_per_beat(beats)
+}
+
 pub fn advanced(position: F64, beats: Size, pace: Pace, seconds: F64) -> F64 {
-  wrap(position + seconds * pace.speed / seconds_per_beat(beats), beats)
+  // In one frame the light goes just that far, or that far less a lap.
+  claim if 0 < beats <= 1000 and 0.0 <= position <= F64(beats) and 0.0 <= seconds <= 0.1 {
+    ahead = position + travel(beats, pace, seconds)
+    (result - ahead).abs() <= 1e-9 or (result + F64(beats) - ahead).abs() <= 1e-9
+  }
+
+  wrap(position + travel(beats, pace, seconds), beats)
 }
 
 pub fn beat_under(position: F64, beats: Size) -> Size {
+  require beats > 0
+  claim result < beats
+  claim if beats <= 1000 and 0.0 <= position < F64(beats) {
+    F64(result) <= position < F64(result) + 1.0
+  }
+
   position.floor().to_int_clamped(0, beats - 1)
 }
 
