@@ -1,0 +1,151 @@
+// Plays the page beside a plain model of README.md's rules, which shares none of the game's code.
+// It checks what no claim covers: that the handlers make the right moves, and the page shows them.
+import test_tabs { BrowserTab, css, open_tab }
+import ./playing { go_to, heading, said }
+
+table Home | floor: Int | tenant: Str   | beats: Int {
+  pip      | 1          | "Little Pip"  | 6
+  okafor   | 2          | "Mrs. Okafor" | 12
+}
+
+fn taps_in(home: Home) -> List<Int> {
+  if home == :pip { [0, 1] } else { [0, 2] }
+}
+
+type Beat = Int where 0 <= it < 12
+
+// Knocks at random would seldom fill a bar, so `finish` makes the right ones, with no hint.
+type Move = knock_on(Beat) | undo | restart | hint | enter(Home) | finish
+type Moves = List<Move> where it.size <= 10
+
+data Model {
+  home: Home = :pip,
+  knocks: List<Int> = [],
+  // The hints and dead ends since the fresh start.
+  slips: Int = 0,
+  // Words from the hint or the clash that's on show.
+  remark: Text? = none,
+  // Each floor that has been finished, and the slips that it took.
+  finishes: List<(Home, Int)> = [],
+}
+
+fn landed(home: Home, knocks: [Int]) -> List<Int> {
+  knocks.flat_map(made => taps_in(home).map(tap => (made + tap) % home.beats))
+}
+
+fn fits(home: Home, knocks: [Int]) -> Bool {
+  Set.of(landed(home, knocks)).size == landed(home, knocks).size
+}
+
+// Tries each beat from `next` on, with a knock and without.
+fn filling(home: Home, knocks: [Int], next: Int = 0) -> List<Int>? {
+  if not fits(home, knocks) { return none }
+  if landed(home, knocks).size == home.beats { return copy knocks }
+  if next == home.beats { return none }
+  if filling(home, knocks + [next], next + 1) is some(all) { return all }
+  filling(home, knocks, next + 1)
+}
+
+fn Model.is_full(self) -> Bool { landed(@home, @knocks).size == @home.beats }
+fn Model.is_stuck(self) -> Bool { filling(@home, @knocks) is none }
+
+fn Model.knock_on(edit self, tab: BrowserTab, beat: Int) {
+  playing.knock(tab, [beat + 1])
+  if @is_full() or @is_stuck() { return }
+  if not fits(@home, @knocks + [beat]) {
+    @remark = if @knocks.has(beat) { "already knocked" } else { "would land together" }
+    return
+  }
+
+  @knocks.push(beat)
+  @remark = none
+  if @is_stuck() { @slips += 1 }
+  if @is_full() { @finishes.push((@home, @slips)) }
+}
+
+fn Model.make(edit self, tab: BrowserTab, move: Move) {
+  match move {
+    :knock_on(beat) => @knock_on(tab, beat % @home.beats)
+    :undo => {
+      tab.press("z")
+      _ = @knocks.pop()
+      @remark = none
+    }
+    :restart => {
+      tab.press("r")
+      self = Model { home: @home, finishes: @finishes }
+    }
+    :hint => {
+      tab.press("h")
+      if @is_full() or @is_stuck() { return }
+      beat = tab.texts(css(".aim"))[0].to_int() else panic("the broom has no number")
+      expect filling(@home, @knocks + [beat - 1]) is not none
+      @remark = "{@home.tenant} whispers: try beat {beat}."
+      @slips += 1
+    }
+    :enter(home) => {
+      go_to(tab, home.floor)
+      if home != @home { self = Model { home, finishes: @finishes } }
+    }
+    :finish => if filling(@home, @knocks) is some(all) {
+      for beat in all[@knocks.size..] { @knock_on(tab, beat) }
+    }
+  }
+}
+
+fn Model.expect_shown(self, tab: BrowserTab) {
+  expect heading(tab) == "{@home.tenant} Floor {@home.floor}"
+
+  var letters = List<Text>.filled(@home.beats, ".")
+  for voice, made in @knocks {
+    for beat in landed(@home, [made]) { letters[beat] = "ABCDEF"[voice..voice + 1] }
+  }
+
+  expect tab.texts(css(".tile text")).map(letter_or_dot) == letters
+
+  line = said(tab)
+  expect line.contains(@words())
+  expect line.contains("star") == (@is_full() and @slips == 0)
+}
+
+// An empty tile has its number on it, or a question mark.
+fn letter_or_dot(mark: Text) -> Text {
+  if mark[0] is 'A'..='Z' { mark } else { "." }
+}
+
+fn Model.words(self) -> Text {
+  if @is_full() { return "Every beat, once." }
+  if @is_stuck() { return "Dead end" }
+  if @remark is some(remark) { return remark }
+  if @knocks.is_empty() { return "Knock on any beat" }
+  "{landed(@home, @knocks).size} of {@home.beats} beats filled."
+}
+
+fn Model.expect_kept(self, tab: BrowserTab) {
+  for home in Home.all {
+    standing = if @finishes.has((home, 0)) {
+      ", starred"
+    } else if @finishes.any(finish => finish.0 == home) {
+      ", finished"
+    } else {
+      ""
+    }
+
+    expect tab.attribute(css(".storey[data-floor='{home.floor}']"), "aria-label")
+      == "Floor {home.floor}, {home.tenant}{standing}"
+  }
+}
+
+test "the page agrees with a plain model of the rules" (moves: Moves) with test_tabs {
+  set_time_limit(120s)
+  tab = open_tab("/")
+  tab.click("Still")
+  var model = Model {}
+
+  // Finishing at the end brings out whether the star could still be won.
+  for move in moves + [Move.undo, Move.finish] {
+    model.make(tab, move)
+    model.expect_shown(tab)
+    if model.is_full() { model.expect_kept(tab) }
+  }
+}
