@@ -146,12 +146,16 @@ pub fn Round.clashes(self, knock: Int) -> List<Int> {
     result.has(beat) == (@figure.lands(knock, beat) and landings(@figure, @knocks, beat) > 0)
   }
 
+  claim every beat in result { @figure.has_beat(beat) }
+
   @figure.answer(knock).filter(beat => @figure.is_tapped(@knocks, beat))
 }
 
 // The empty beats that no answer can reach without a clash. A dead end may have none of these yet.
 pub fn Round.stranded(self) -> List<Int> {
   claim every beat in 0..@figure.beats { result.has(beat) == @is_stranded(beat) }
+  claim every beat in result { @figure.has_beat(beat) }
+  claim result.all_distinct(beat => beat)
 
   List.filled_by(@figure.beats, beat => Int(beat)).filter(beat => @is_stranded(beat))
 }
