@@ -35,11 +35,14 @@ proof fn taps_land_apart(figure: Figure, knock: Int) {
   claim range_list(0, figure.beats).sum(beat => Int(figure.lands(knock, beat))) == figure.taps.size
 
   bar = range_list(0, figure.beats)
+
+  // No beat has two of the taps.
   prove every beat in bar {
     figure.taps.sum(tap => Int(falls_on(figure, knock + tap, beat)))
       == Int(figure.lands(knock, beat))
   }
 
+  // Each tap falls on just one beat.
   prove every tap in figure.taps {
     bar.sum(beat => Int(falls_on(figure, knock + tap, beat))) == 1
   } by {

@@ -40,10 +40,6 @@ pub fn wrap(position: F64, beats: Size) -> F64 {
   }
 
   laps = (position / F64(beats)).floor()
-  prove if 0 < beats <= 1000 and 0.0 <= position <= F64(beats) + 0.5 {
-    0.0 <= position / F64(beats) <= 1.6
-  }
-
   prove if 0 < beats <= 1000 and 0.0 <= position <= F64(beats) + 0.5 { laps == 0.0 or laps == 1.0 }
   position - laps * F64(beats)
 }

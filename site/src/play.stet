@@ -109,6 +109,9 @@ pub proof fn answers_can_be_told_apart(play: Play, earlier: Size, later: Size) {
   require earlier < later < play.round.knocks.size
   claim later < voice_count and letter_of(earlier) != letter_of(later)
 
+  // The bar has no room for more answers than there are letters.
   each_answer_counts(play.round.figure, play.round.knocks)
+
+  // And no letter is used twice.
   letters_differ(earlier, later)
 }

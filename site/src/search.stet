@@ -63,6 +63,8 @@ pub proof fn can_come_first(figure: Figure, knocks: [Int], more: [Int], at: Int)
   claim figure.has_beat(more[at]) and can_complete(figure, knocks + [more[at]])
 
   rest = more[..at] + more[at + 1..]
+
+  // Moving that knock to the front leaves each beat with the taps that it had.
   prove every beat in 0..figure.beats {
     landings(figure, knocks + [more[at]] + rest, beat) == landings(figure, knocks + more, beat)
   }
