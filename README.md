@@ -24,7 +24,7 @@ Where the brief is silent, the page decides as follows.
 - An answer never stops or moves while you play on. The only way to be rid of one is to rewind, by taking back the latest knock or starting over.
 - A dead end is called as soon as there is one, and no more knocks are taken until you rewind.
 - Every floor is open from the start. Finishing one from a fresh start with no dead end and no hint earns its star.
-- The browser keeps each floor's latest rose, the stars and the number of lodgers met. It doesn't keep a half-played round.
+- The browser keeps each floor's latest rose, the stars and the number of lodgers met. It doesn't keep a half-played round. If a floor's saved knocks don't fill its bar, the floor counts as never finished, and its star has to be earned again.
 - If the device asks for reduced motion, the pace starts at *Still*. There's no light then, and Space knocks where the broom is.
 
 ## The rules, and what's proved
@@ -39,16 +39,43 @@ These are proved for every figure and every bar, in figure.stet, search.stet and
 - **A round is complete exactly when every beat is tapped once.**
 - **An open round always has a hint,** and the bar can still be filled after following it.
 - The beats that are reported as clashing, or as out of reach, are exactly those that are.
+- The counts of beats filled and of knocks to go are right.
 
-In progress.stet it's proved that recording a finish never takes a star away, and adds one only for that floor, and only if the round is reported as flawless.
+These are proved for every move in every flat, in play.stet and voices.stet.
+
+- **A round is flawless exactly when it has had no hint and no dead end since its fresh start.** Only starting over or going to another flat is a fresh start. Taking back every knock isn't one, and nor is choosing the flat that's already open.
+- **A hint or a clash that's on show is true of the bar as it is now.** A knock that's answered, a take-back and a fresh start each clear it.
+- **The figure on the bar is that of the floor's neighbor, or of that visit's lodger.**
+- **Each answer has a letter of its own,** since no bar that's offered takes more than eight knocks.
+
+These are proved for any progress that can be read from storage, however wrong it is, in progress.stet.
+
+- **A floor has a rose exactly when its saved knocks fill that floor's bar,** and the rose is made of those knocks. It has a star only if it has a rose.
+- **Recording a round gives a star exactly when it's flawless and its bar is full,** and only to that floor. It leaves the other floors' roses alone.
+- **Recording never takes away a star or a finished floor, or lowers the count of lodgers met.** Filling a lodger's bar brings the count up to that lodger's number, as far as 4,294,967,295.
+- **The way on always leads somewhere else.** From a floor, it leads to the next unfinished one above, or else the lowest below, and to the attic only when there's neither.
+
+And these are proved in lodgers.stet, seeds.stet and timing.stet.
+
+- **There's a lodger for every visit, whose figure can fill its bar.** The build tries every figure that could be made up, and fails if one can't be played. The proof shows that it missed none.
+- **While the light moves, a beat lasts from a quarter of a second to four seconds,** to within rounding. That's proved of one frame's step, of up to 100 ms, in a bar of up to 1,000 beats. So is which beat the light is on.
+
+### Where the proofs stop
+
+- They're about the rules, and not about the handlers that call them or the views that draw them. The compiler does check that only `save_finish`, in game.stet, writes to storage.
+- They take it that the calls in a claim return, and that the search doesn't run out of stack. It goes one call deeper for each knock.
+- Storage is trusted about a star that's saved beside knocks that fill the bar, and about the count of lodgers. Someone who edits it can give themselves either.
+- Two tabs that save within a few milliseconds of each other can lose one of the saves.
 
 ## What's only tested
 
-- That the page shows what the rules work out: the tiles, preview, puffs, arcs, dancers, rose and messages.
-- The pointer, touch and keys, the light's timing, and which beat a knock in time falls on.
-- Noticing that a round was flawless, saving, two tabs at once, and damaged storage.
-- That each neighbor's figure is longer and gappier than the last.
-- That making up a lodger always succeeds. Each made-up figure is checked when it's made, so one that couldn't fill its bar would be an error, and would never be offered.
+- That each key and button makes the right move, and that a full bar is saved. On the first two floors, random play is compared with a plain model of the rules, in game.tests.
+- That the page shows what the rules work out: the tiles, letters, preview, puffs, arcs, dancers, roses, stars and messages.
+- That the eight answers' colors differ. The test reads them from style.css.
+- The pointer and touch, that the browser's frames drive the light, and that a knock in time falls on the lit beat. Every floor is played in time at the lively pace, with 200 ms to react.
+- Saving, reloading, two tabs at once, and storage that can't be read.
+- That each neighbor's figure is longer and gappier than the last. That it fills its bar in eight knocks or fewer is checked by the build.
+- That lodgers differ. No two of the first thousand are the same, though a name or a figure can come again.
 
 The search is also compared with trying every set of knocks, for every figure in a bar of up to 8 beats. How the scenery looks was only checked by eye, and the labels for screen readers haven't been tried with one.
 
@@ -58,8 +85,8 @@ Everything is in site/src, with each file's tests and styles beside it.
 
 | Part | Files |
 |-|-|
-| The rules | figure, search, round, progress |
-| The cast | neighbors, lodgers, looks |
+| The rules | figure, search, counting, round, play, progress |
+| The cast | flats, neighbors, lodgers, seeds, looks, voices |
 | Geometry, time and wording | layout, timing, choreography, ring, words |
 | State | game, tempo |
 | The page | app, billing, commentary, controls, building, help |
