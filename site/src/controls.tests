@@ -1,5 +1,5 @@
 import test_tabs { BrowserTab, css, open_tab, wait }
-import ./playing { bar, knock }
+import ./playing { bar, go_to, knock }
 
 with test_tabs
 
@@ -22,4 +22,25 @@ test "on a phone, two presses of Take back in the same place take back two knock
   }
 
   expect bar(tab) == "......"
+}
+
+test "no control moves the page when it's pressed, and each leaves the keys with the stage" {
+  set_time_limit(120s)
+  (width, height) = each((375, 550), (740, 360), (1280, 560))
+  tab = open_tab("/")
+  tab.resize(width, height)
+  tab.set_frame_rate(4)
+  go_to(tab, 10)
+
+  for label in tab.texts(css(".controls button")) {
+    // With one knock on the bar, every control is enabled.
+    tab.press("r")
+    tab.press("enter")
+    scroll_to_controls(tab, height)
+    before = tab.bounding_box(css(".stage"))
+    tab.tap(css(".controls button", text: label))
+    wait(300ms)
+    expect tab.bounding_box(css(".stage")) == before
+    expect tab.is_focused(css(".stage"))
+  }
 }
