@@ -2,7 +2,7 @@
 import icons { Icon }
 import widgets/shortcuts
 import ./game
-import ./stage { focus_stage }
+import ./stage { focus_stage_in_place }
 import ./tempo
 import ./timing { Pace }
 
@@ -31,7 +31,7 @@ pub fn run(command: Command) {
 pub view Controls() {
   live is_empty = game.round.knocks.is_empty()
 
-  <div class="controls" on.click={focus_stage()}>
+  <div class="controls" on.click={focus_stage_in_place()}>
     <button class="primary" disabled={game.status != :open} on.click={tempo.knock_now()}>
       "Knock now"
       <kbd class="wide-only" aria-hidden="true">"Space"</kbd>

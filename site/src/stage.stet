@@ -1,4 +1,5 @@
 // The picture of the two rooms, which is also the control that aims the broom and knocks.
+import browser
 import widgets/list_keys
 import ./bar { Bar }
 import ./game
@@ -35,7 +36,14 @@ task cover_rooms {
   @is_covered = true
 }
 
+// This also scrolls the stage into view.
 pub fn focus_stage() { Window.focus(stage_id) }
+
+// This leaves the page where it is, so that a button stays under the finger that pressed it.
+pub fn focus_stage_in_place() {
+  stage = document.get_element_by_id(stage_id) else panic("the stage is always drawn")
+  stage.focus(prevent_scroll: true)
+}
 
 pub view Stage() {
   live layout = Layout { is_narrow: @is_narrow, beats: game.beats }
