@@ -119,3 +119,14 @@ test "holding Space down knocks only once" {
   tab.key_repeat("space")
   expect bar(tab) == "AA...."
 }
+
+test "Knock now knocks on the beat that was lit when it was pressed, and not when it was let go" {
+  tab = open_tab("/")
+  tab.hover("Knock now")
+  wait(1550ms)
+  expect beats_with(tab, ".light#") == [3]
+  tab.pointer_down()
+  wait(150ms)
+  tab.pointer_up()
+  expect bar(tab) == "..AA.."
+}
