@@ -1,4 +1,4 @@
-import test_tabs { becomes_true, css, open_blank_tab, open_tab, wait }
+import test_tabs { BrowserTab, becomes_true, css, open_blank_tab, open_tab, wait }
 import ./neighbors { floor_count, living_on }
 import ./playing { aim, bar, beats_with, go_to, knock, said }
 
@@ -128,5 +128,56 @@ test "Knock now knocks on the beat that was lit when it was pressed, and not whe
   tab.pointer_down()
   wait(150ms)
   tab.pointer_up()
+  expect bar(tab) == "..AA.."
+}
+
+type Presser = mouse | finger | space_on_stage | space_on_button | enter_on_button
+
+// Returns the beat that was lit as the press began.
+fn press_for(tab: BrowserTab, presser: Presser, time: Duration) -> Int {
+  if presser is :space_on_button | :enter_on_button { tab.focus("Knock now") }
+  key = if presser == :enter_on_button { "enter" } else { "space" }
+  tab.hover("Knock now")
+  lit = beats_with(tab, ".light#")[0]
+  match presser {
+    :mouse => tab.pointer_down()
+    :finger => tab.finger_down("Knock now", 20.0, 20.0)
+    else => tab.key_down(key)
+  }
+
+  wait(time)
+  match presser {
+    :mouse => tab.pointer_up()
+    :finger => tab.finger_up()
+    else => tab.key_up(key)
+  }
+
+  lit
+}
+
+test "every way of knocking in time takes the beat that was lit as the press began" {
+  set_time_limit(120s)
+  presser = each(Presser.all)
+  tab = open_tab("/")
+  tab.set_frame_rate(20)
+
+  // The presses begin at different points of the lap, and some of them outlast their beat.
+  for time in [0ms, 150ms, 300ms, 450ms, 450ms] {
+    wait(400ms)
+    lit = press_for(tab, presser, time)
+    expect beats_with(tab, ".puff#") == [lit, lit % 6 + 1].sorted()
+    tab.press("r")
+  }
+}
+
+test "a press that slides off Knock now doesn't knock, or lend its beat to the next press" {
+  tab = open_tab("/")
+  tab.hover("Knock now")
+  tab.pointer_down()
+  tab.hover(css("h1"))
+  tab.pointer_up()
+  wait(1375ms)
+  expect bar(tab) == "......"
+  expect press_for(tab, each(Presser.all), 0ms) == 3
   expect bar(tab) == "..AA.."
 }
