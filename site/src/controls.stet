@@ -31,8 +31,17 @@ pub fn run(command: Command) {
 pub view Controls() {
   live is_empty = game.round.knocks.is_empty()
 
+  // A click comes as the button is let go, and by then the light may have left the beat.
+  var pressed_on: Int? = none
+
   <div class="controls" on.click={focus_stage_in_place()}>
-    <button class="primary" disabled={game.status != :open} on.click={tempo.knock_now()}>
+    <button
+      class="primary"
+      disabled={game.status != :open}
+      on.pointerdown={@pressed_on = tempo.beat_now}
+      on.keydown={if not event.repeat { @pressed_on = tempo.beat_now }}
+      on.click={game.knock(@pressed_on.take() else tempo.beat_now)}
+    >
       "Knock now"
       <kbd class="wide-only" aria-hidden="true">"Space"</kbd>
     </button>

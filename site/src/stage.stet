@@ -108,7 +108,7 @@ pub fn press_key(event: KeyEvent) {
 
   // A key that's held down knocks only once.
   if event.repeat { return }
-  if event.key == " " { tempo.knock_now() } else { game.knock(game.aim) }
+  game.knock(if event.key == " " { tempo.beat_now } else { game.aim })
 }
 
 fn steer(event: KeyEvent) {

@@ -12,6 +12,9 @@ pub var position = 0.0
 pub live is_moving = @pace != :still
 pub live lit_beat = beat_under(@position, game.beats)
 
+// Where a knock in time falls. While everything is still there's no light, so it's at the broom.
+pub live beat_now: Int = if @is_moving { @lit_beat } else { game.aim }
+
 task keep_time {
   run while @is_moving
 
@@ -27,8 +30,3 @@ task keep_time {
 }
 
 pub fn set_pace(chosen: Pace) { @pace = chosen }
-
-// While everything is still there's no light, so the knock goes where the broom is.
-pub fn knock_now() {
-  game.knock(if @is_moving { @lit_beat } else { game.aim })
-}
