@@ -213,3 +213,14 @@ test "the heading shows the taps and rests in order" {
     expect tab.count(css(".score .tap:nth-child({place})")) == Int(place is 1 | 5 | 6)
   }
 }
+
+test "choosing the attic keeps a half-played round with a lodger whom another tab has met" {
+  (slow, quick) = (open_tab("/"), open_tab("/"))
+  slow.click("Attic")
+  knock(slow, [1])
+  quick.click("Attic")
+  follow_hints(quick)
+  slow.click("Attic")
+  expect heading(slow) == "Young Odile Lodger 1"
+  expect bar(slow) == "A...A........A...A.............."
+}
