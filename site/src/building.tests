@@ -224,3 +224,30 @@ test "choosing the attic keeps a half-played round with a lodger whom another ta
   expect heading(slow) == "Young Odile Lodger 1"
   expect bar(slow) == "A...A........A...A.............."
 }
+
+// What can happen to the saved progress while a round is being played.
+type Meanwhile = nothing | filled_here | filled_elsewhere | wiped
+
+test "choosing the flat that's marked as open keeps its half-played round, whatever is saved" {
+  (tab, other) = (open_tab("/"), open_tab("/"))
+  tab.store(:local, "progress", `{"lodgers_met":1}`)
+  flat = each(css(".storey[data-floor='2']"), css(".attic"))
+  tab.click(flat)
+  knock(tab, [1])
+  match each(Meanwhile.all) {
+    :nothing => {}
+    :filled_here => {
+      follow_hints(tab)
+      tab.click("Take back")
+    }
+    :filled_elsewhere => {
+      other.click(flat)
+      follow_hints(other)
+    }
+    :wiped => tab.store(:local, "progress", none)
+  }
+
+  before = (heading(tab), bar(tab), said(tab))
+  tab.click(css("nav [aria-current=true]"))
+  expect (heading(tab), bar(tab), said(tab)) == before
+}
