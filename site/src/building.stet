@@ -28,7 +28,7 @@ view Attic() {
     class="plain attic"
     aria-label="Attic"
     aria-current={game.flat is :attic(_)}
-    on.click={enter(:attic(@met))}
+    on.click={enter(game.attic)}
   >
     "Attic"
     <small>

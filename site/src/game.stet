@@ -24,6 +24,15 @@ pub var swings = 0
 // The broom stays where it has just knocked, and it would be alarming to show a clash there.
 pub live is_previewing = @status == :open and not @round.knocks.has(@aim)
 
+live is_half_played = @status != :complete and not @round.knocks.is_empty()
+
+// The attic opens on the first lodger who hasn't been met, but a half-played round there is kept.
+pub live attic: Flat = if @flat is :attic(_) and @is_half_played {
+  @flat
+} else {
+  :attic(@progress.lodgers_met)
+}
+
 pub fn visit(chosen: Flat) {
   if chosen != @flat { @aim = 0 }
   @current.visit(chosen)
