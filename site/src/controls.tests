@@ -1,5 +1,5 @@
 import test_tabs { BrowserTab, css, open_tab, wait }
-import ./playing { bar, go_to, knock }
+import ./playing { bar, go_to, knock, said }
 
 with test_tabs
 
@@ -43,4 +43,20 @@ test "no control moves the page when it's pressed, and each leaves the keys with
     expect tab.bounding_box(css(".stage")) == before
     expect tab.is_focused(css(".stage"))
   }
+}
+
+test "Start over brings the star back within reach, even from an empty bar" {
+  tab = open_tab("/")
+  if each(true, false) {
+    tab.click("Hint")
+  } else {
+    knock(tab, [1, 4])
+    for _ in 0..2 { tab.click("Take back") }
+  }
+
+  expect bar(tab) == "......"
+  expect tab.is_enabled("Start over")
+  tab.click("Start over")
+  knock(tab, [1, 3, 5])
+  expect said(tab) == "Every beat, once. The whole building is dancing! That earns a star."
 }
