@@ -121,6 +121,14 @@ fn Model.words(self) -> Text {
   "{landed(@home, @knocks).size} of {@home.beats} beats filled."
 }
 
+// Someone with no keyboard can make every move that would change the round, and no other.
+fn Model.expect_offered(self, tab: BrowserTab) {
+  is_open = not @is_full() and not @is_stuck()
+  expect tab.is_enabled("Knock now") == is_open and tab.is_enabled("Hint") == is_open
+  expect tab.is_enabled("Take back") == (@knocks.size > 0)
+  expect tab.is_enabled("Start over") == (@knocks.size > 0 or @slips > 0)
+}
+
 fn Model.expect_kept(self, tab: BrowserTab) {
   for home in Home.all {
     standing = if @finishes.has((home, 0)) {
@@ -146,6 +154,7 @@ test "the page agrees with a plain model of the rules" (moves: Moves) with test_
   for move in moves + [Move.undo, Move.finish] {
     model.make(tab, move)
     model.expect_shown(tab)
+    model.expect_offered(tab)
     if model.is_full() { model.expect_kept(tab) }
   }
 }
