@@ -181,3 +181,11 @@ test "a press that slides off Knock now doesn't knock, or lend its beat to the n
   expect press_for(tab, each(Presser.all), 0ms) == 3
   expect bar(tab) == "..AA.."
 }
+
+test "P starts the light again at the pace that it was stopped at" {
+  tab = open_tab("/")
+  tab.click("Slow")
+  tab.press("p")
+  tab.press("p")
+  expect tab.texts(css("[aria-pressed=true]")) == ["Slow"]
+}
