@@ -189,3 +189,26 @@ test "P starts the light again at the pace that it was stopped at" {
   tab.press("p")
   expect tab.texts(css("[aria-pressed=true]")) == ["Slow"]
 }
+
+type PaceMove = choose(Pace) | pause
+type PaceMoves = List<PaceMove> where it.size <= 6
+
+test "the light only ever moves at the speed that was last chosen" (moves: PaceMoves) {
+  tab = open_tab("/")
+  var speed = "Lively", is_stopped = false
+  for move in moves {
+    match move {
+      :choose(chosen) => {
+        tab.click(chosen.label)
+        is_stopped = chosen == :still
+        if not is_stopped { speed = chosen.label }
+      }
+      :pause => {
+        tab.press("p")
+        is_stopped = not is_stopped
+      }
+    }
+
+    expect tab.texts(css("[aria-pressed=true]")) == [if is_stopped { "Still" } else { speed }]
+  }
+}
