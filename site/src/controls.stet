@@ -22,7 +22,7 @@ pub fn run(command: Command) {
     :start_over => game.start_over()
     :hint => game.ask_for_hint()
     :move_on => game.move_on()
-    :pause => tempo.set_pace(if tempo.is_moving { :still } else { :lively })
+    :pause => tempo.stop_or_start()
   }
 }
 

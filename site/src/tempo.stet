@@ -8,6 +8,9 @@ pub var pace = if Window.matches_media("(prefers-reduced-motion: reduce)") {
   Pace.lively
 }
 
+// The pace that the light goes back to, after it has been stopped.
+var moving_pace = Pace.lively
+
 pub var position = 0.0
 pub live is_moving = @pace != :still
 pub live lit_beat = beat_under(@position, game.beats)
@@ -29,4 +32,11 @@ task keep_time {
   }
 }
 
-pub fn set_pace(chosen: Pace) { @pace = chosen }
+pub fn set_pace(chosen: Pace) {
+  @pace = chosen
+  if chosen != :still { @moving_pace = chosen }
+}
+
+pub fn stop_or_start() {
+  set_pace(if @is_moving { :still } else { @moving_pace })
+}
