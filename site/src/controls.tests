@@ -60,3 +60,10 @@ test "Start over brings the star back within reach, even from an empty bar" {
   knock(tab, [1, 3, 5])
   expect said(tab) == "Every beat, once. The whole building is dancing! That earns a star."
 }
+
+test "holding P down stops the light, and doesn't start it again" {
+  tab = open_tab("/")
+  tab.key_down("p")
+  tab.key_repeat("p")
+  expect tab.texts(css("[aria-pressed=true]")) == ["Still"]
+}
