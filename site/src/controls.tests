@@ -67,3 +67,16 @@ test "holding P down stops the light, and doesn't start it again" {
   tab.key_repeat("p")
   expect tab.texts(css("[aria-pressed=true]")) == ["Still"]
 }
+
+test "holding any command's key down does just what pressing it once does" {
+  key = each(commands).keys
+  tab = open_tab("/")
+  tab.click("Still")
+  knock(tab, if each(true, false) { [1, 3, 5] } else { [1, 3] })
+  tab.key_down(key)
+  after_press = tab.screen()
+  for _ in 0..3 {
+    tab.key_repeat(key)
+    expect tab.screen() == after_press
+  }
+}
