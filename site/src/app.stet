@@ -19,7 +19,10 @@ view Page() {
   // The stage's keys go on working after a click on the background has taken the focus from it.
   fn press_key(event: KeyEvent) {
     if event.target_is_self { stage.press_key(event) }
-    if @listener.press(event, controls.commands) is some(command) { controls.run(command) }
+    command = @listener.press(event, controls.commands) else return
+
+    // A key that's held down runs its command only once.
+    if not event.repeat { controls.run(command) }
   }
 
   fn close_help() {
