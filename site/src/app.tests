@@ -170,3 +170,13 @@ test "pressing things at random never breaks the page" {
   tab.set_frame_rate(4)
   tab.run_random_steps(80)
 }
+
+test "a screen reader isn't told of a clash after a good knock, or of a knock that can't be made" {
+  tab = open_tab("/")
+  knock(tab, [1])
+  expect tab.attribute(css(".stage"), "aria-valuetext") == "Beat 1, already knocked"
+  go_to(tab, 2)
+  knock(tab, [1, 7])
+  aim(tab, 2)
+  expect tab.attribute(css(".stage"), "aria-valuetext") == "Beat 2, dead end"
+}
