@@ -180,3 +180,19 @@ test "a screen reader isn't told of a clash after a good knock, or of a knock th
   aim(tab, 2)
   expect tab.attribute(css(".stage"), "aria-valuetext") == "Beat 2, dead end"
 }
+
+test "a screen reader is told what a knock would do exactly when the preview shows it" {
+  tab = open_tab("/")
+  go_to(tab, 2)
+
+  // The bar is empty, open, at a dead end, or full.
+  rounds: List<List<Int>> = [[], [1, 2], [1, 7], [1, 2, 5, 6, 9, 10]]
+  knock(tab, each(rounds))
+  for _ in 0..12 {
+    tab.press("right")
+    label = tab.attribute(css(".stage"), "aria-valuetext") else panic("the broom has no label")
+    (free, clashing) = (tab.count(css(".preview .free")), tab.count(css(".preview .clash")))
+    expect label.contains("would clash") == (clashing > 0)
+    expect label.contains("would fill") == (clashing == 0 and free > 0)
+  }
+}
