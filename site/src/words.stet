@@ -53,11 +53,15 @@ fn beats_named(beats: [Int]) -> Text {
 // What a knock on this beat would do, for someone who can't see the stage.
 pub fn aim_described(round: Round, beat: Int) -> Text {
   clashes = round.clashes(beat)
-  if clashes.is_empty() {
-    return "Beat {beat + 1}, would fill {beats_named(round.figure.answer(beat))}"
+  outlook: Text = match round.status() {
+    :complete => "the bar is full"
+    :dead_end => "dead end"
+    :open if round.knocks.has(beat) => "already knocked"
+    :open if clashes.is_empty() => "would fill {beats_named(round.figure.answer(beat))}"
+    :open => "would clash on {beats_named(clashes)}"
   }
 
-  "Beat {beat + 1}, would clash on {beats_named(clashes)}"
+  "Beat {beat + 1}, {outlook}"
 }
 
 pub fn figure_described(figure: Figure) -> Text {
