@@ -39,6 +39,9 @@ pub fn wrap(position: F64, beats: Size) -> F64 {
     (result - position).abs() <= 1e-9 or (result + F64(beats) - position).abs() <= 1e-9
   }
 
+  // It ends up in the bar, even from far along a longer one.
+  claim if 0 < beats <= 1000 and -1.0 <= position <= 1002.0 { -1e-9 <= result <= F64(beats) + 1e-9 }
+
   laps = (position / F64(beats)).floor()
   prove if 0 < beats <= 1000 and 0.0 <= position <= F64(beats) + 0.5 { laps == 0.0 or laps == 1.0 }
   position - laps * F64(beats)

@@ -32,6 +32,11 @@ pub fn advanced(position: F64, beats: Size, pace: Pace, seconds: F64) -> F64 {
     (result - ahead).abs() <= 1e-9 or (result + F64(beats) - ahead).abs() <= 1e-9
   }
 
+  // It never runs off the end, and it comes back into the bar after a move from a longer one.
+  claim if 0 < beats <= 1000 and -1.0 <= position <= 1001.0 and 0.0 <= seconds <= 0.1 {
+    -1e-9 <= result <= F64(beats) + 1e-9
+  }
+
   wrap(position + travel(beats, pace, seconds), beats)
 }
 
