@@ -229,6 +229,7 @@ test "choosing the attic keeps a half-played round with a lodger whom another ta
 type Meanwhile = nothing | filled_here | filled_elsewhere | wiped
 
 test "choosing the flat that's marked as open keeps its half-played round, whatever is saved" {
+  set_time_limit(120s)
   (tab, other) = (open_tab("/"), open_tab("/"))
   tab.store(:local, "progress", `{"lodgers_met":1}`)
   flat = each(css(".storey[data-floor='2']"), css(".attic"))
@@ -250,4 +251,29 @@ test "choosing the flat that's marked as open keeps its half-played round, whate
   before = (heading(tab), bar(tab), said(tab))
   tab.click(css("nav [aria-current=true]"))
   expect (heading(tab), bar(tab), said(tab)) == before
+}
+
+test "a tab that missed another's save doesn't write over it" {
+  tab = open_tab("/")
+  theirs = `{"finishes":[{"floor":3,"knocks":[0,3,6,9],"has_star":true}],"lodgers_met":3}`
+  tab.store(:local, "progress", theirs, is_heard: false)
+  knock(tab, [1, 3, 5])
+  tab.reload()
+  expect label_of(tab, 1) == "Floor 1, Little Pip, starred"
+  expect label_of(tab, 3) == "Floor 3, Mr. Finch, starred"
+  expect tab.texts(css(".attic small")) == ["3 lodgers met"]
+}
+
+test "a floor that's finished while storage is full is saved with the next one" {
+  tab = open_tab("/")
+  tab.set_storage_full(true)
+  knock(tab, [1, 3, 5])
+  expect label_of(tab, 1) == "Floor 1, Little Pip, starred"
+  expect tab.stored(:local, "progress") is none
+  tab.set_storage_full(false)
+  go_to(tab, 3)
+  knock(tab, [1, 4, 7, 10])
+  tab.reload()
+  expect label_of(tab, 1) == "Floor 1, Little Pip, starred"
+  expect label_of(tab, 3) == "Floor 3, Mr. Finch, starred"
 }

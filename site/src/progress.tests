@@ -41,3 +41,22 @@ fn solved(flat: Flat) -> Play {
 
   play
 }
+
+test "a real save is read, and can be added to" {
+  text = `{"finishes":[{"floor":1,"knocks":[0,2,4],"has_star":true},{"floor":3,"knocks":[0,9,3,6],"has_star":false}],"lodgers_met":4}`
+  var progress = json.decode<Progress>(text)
+  progress.record(solved(:floor(2)))
+  expect floors().filter(floor => progress.finished_round(floor) is not none) == [1, 2, 3]
+  expect floors().filter(floor => progress.has_star(floor)) == [1]
+  expect progress.flat_after(0) == :floor(4) and progress.lodgers_met == 4
+}
+
+test "whatever was saved before, a finish is there when it's read back" (
+  before: Progress,
+  floor: Floor,
+) {
+  var after = copy before
+  after.record(solved(:floor(floor)))
+  read_back = json.decode<Progress>(json.encode(after))
+  expect read_back == after and read_back.finished_round(floor) is not none
+}

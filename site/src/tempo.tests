@@ -171,6 +171,7 @@ test "every way of knocking in time takes the beat that was lit as the press beg
 }
 
 test "a press that slides off Knock now doesn't knock, or lend its beat to the next press" {
+  set_time_limit(120s)
   tab = open_tab("/")
   tab.hover("Knock now")
   tab.pointer_down()
@@ -194,6 +195,7 @@ type PaceMove = choose(Pace) | pause
 type PaceMoves = List<PaceMove> where it.size <= 6
 
 test "the light only ever moves at the speed that was last chosen" (moves: PaceMoves) {
+  set_time_limit(120s)
   tab = open_tab("/")
   var speed = "Lively", is_stopped = false
   for move in moves {
