@@ -11,11 +11,19 @@ There are ten floors, with longer and gappier figures as you climb, and an attic
 
 It's written in Stet, and draws with HTML and SVG. Stet's pages are experimental, and this one has only been tried in Chromium.
 
+## Open questions for the owner
+
+1. **Should a half-played round be kept?** A reload, or choosing another floor, drops its knocks without asking. The page could save one round for each flat.
+2. **Should lodgers get harder?** The brief says that later neighbors have longer, gappier figures. The ten floors do, but lodgers come in no order: the tenth has a figure of 6 beats, after the top floor's 29. They could be drawn from harder figures as the count rises.
+3. **Should a star take more than a fresh start?** You can follow the hints, start over, and repeat them for the star. A hint could cost the star until the floor's bar has been filled.
+4. **May an answer be taken back?** The brief says that each repeats forever. The page lets you take back the latest knock, and could offer only Start over.
+5. **Is saving safe enough?** A browser that's killed can lose its last minute of saves, and two tabs that save within a few milliseconds can lose one. If any part of a save can't be read, every floor shows as unplayed, with no notice, and the next save moves that text to the key `progress.unread`. A record for each floor would mend most of this, but existing saves would have to be moved over.
+
 ## How to play
 
 - **Knock on a beat:** click it, or slide a finger to it and let go, or use ← → and Enter. Dashes show where the answer would land, and a cross where it would clash.
-- **Or knock in time:** press Space or *Knock now* as the light passes.
-- **Z** takes back the last knock, **R** starts over, **H** gives a hint, **P** stops or starts the light, and **N** goes on once the bar is full.
+- **Or knock in time:** press Space or *Knock now* as the light passes. The beat that counts is the one that's lit as the press begins.
+- **Z** takes back the last knock, **R** starts over, **H** gives a hint, **P** stops or starts the light, and **N** goes on once the bar is full. Holding one of these down does no more than pressing it, and the light starts again at the pace that it had.
 
 Where the brief is silent, the page decides as follows.
 
@@ -24,6 +32,7 @@ Where the brief is silent, the page decides as follows.
 - An answer never stops or moves while you play on. The only way to be rid of one is to rewind, by taking back the latest knock or starting over.
 - A dead end is called as soon as there is one, and no more knocks are taken until you rewind.
 - Every floor is open from the start. Finishing one from a fresh start with no dead end and no hint earns its star.
+- Choosing the flat that's already open keeps a half-played round. Otherwise the attic opens on the first lodger who hasn't been met.
 - The browser keeps each floor's latest rose, the stars and the number of lodgers met. It doesn't keep a half-played round. If a floor's saved knocks don't fill its bar, the floor counts as never finished, and its star has to be earned again.
 - If the device asks for reduced motion, the pace starts at *Still*. There's no light then, and Space knocks where the broom is.
 
@@ -58,22 +67,23 @@ These are proved for any progress that can be read from storage, however wrong i
 And these are proved in lodgers.stet, seeds.stet and timing.stet.
 
 - **There's a lodger for every visit, whose figure can fill its bar.** The build tries every figure that could be made up, and fails if one can't be played. The proof shows that it missed none.
-- **While the light moves, a beat lasts from a quarter of a second to four seconds,** to within rounding. That's proved of one frame's step, of up to 100 ms, in a bar of up to 1,000 beats. So is which beat the light is on.
+- **While the light moves, a beat lasts from a quarter of a second to four seconds,** to within rounding. That's proved of one frame's step, of up to 100 ms, in a bar of up to 1,000 beats. So is which beat the light is on, and that each step leaves it inside the bar.
 
 ### Where the proofs stop
 
-- They're about the rules, and not about the handlers that call them or the views that draw them. The compiler does check that only `save_finish`, in game.stet, writes to storage.
+- They're about the rules, and not about the handlers that call them or the views that draw them. The compiler does check that only `save_finish`, in game.stet, writes to storage. That it adds to what's there, and wipes nothing, is only tested.
 - They take it that the calls in a claim return, and that the search doesn't run out of stack. It goes one call deeper for each knock.
 - Storage is trusted about a star that's saved beside knocks that fill the bar, and about the count of lodgers. Someone who edits it can give themselves either.
-- Two tabs that save within a few milliseconds of each other can lose one of the saves.
+- They don't say that the browser keeps what's saved. See the last of the open questions.
 
 ## What's only tested
 
-- That each key and button makes the right move, and that a full bar is saved. On the first two floors, random play is compared with a plain model of the rules, in game.tests.
-- That the page shows what the rules work out: the tiles, letters, preview, puffs, arcs, dancers, roses, stars and messages.
+- That each key and button makes the right move, that a button is offered when its move can be made, and that a full bar is saved. On the first two floors, random play is compared with a plain model of the rules, in game.tests.
+- That choosing the open flat keeps a half-played round, and that pressing a control doesn't scroll the page.
+- That the page shows what the rules work out: the tiles, letters, preview, puffs, arcs, dancers, roses, stars and messages, and the broom's label for screen readers.
 - That the eight answers' colors differ. The test reads them from style.css.
 - The pointer and touch, that the browser's frames drive the light, and that a knock in time falls on the lit beat. Every floor is played in time at the lively pace, with 200 ms to react.
-- Saving, reloading, two tabs at once, and storage that can't be read.
+- Saving, reloading, two tabs at once, and storage that's full or can't be read.
 - That each neighbor's figure is longer and gappier than the last. That it fills its bar in eight knocks or fewer is checked by the build.
 - That lodgers differ. No two of the first thousand are the same, though a name or a figure can come again.
 

@@ -9,7 +9,7 @@ import ./game
 import ./help { Help }
 import ./stage { Stage, focus_stage }
 
-// No handler can save progress except by recording the round that's being played.
+// Only save_finish writes to storage. What it writes is tested, in building.tests.
 claim never uses Storage.set except [game.save_finish]
 
 view Page() {
