@@ -15,7 +15,7 @@ It's written in Stet, and draws with HTML and SVG. Stet's pages are experimental
 
 1. **Should a half-played round be kept?** A reload, or choosing another floor, drops its knocks without asking. The page could save one round for each flat.
 2. **Should lodgers get harder?** The brief says that later neighbors have longer, gappier figures. The ten floors do, but lodgers come in no order: the tenth has a figure of 6 beats, after the top floor's 29. They could be drawn from harder figures as the count rises.
-3. **Should a star take more than a fresh start?** You can follow the hints, start over, and repeat them for the star. A hint could cost the star until the floor's bar has been filled.
+3. **Should a star take more than a fresh start?** You can follow the hints, start over, and repeat them for the star. The star could go only to a floor that has never had a hint, though one hint would then cost it for good.
 4. **May an answer be taken back?** The brief says that each repeats forever. The page lets you take back the latest knock, and could offer only Start over.
 5. **Is saving safe enough?** A browser that's killed can lose its last minute of saves, and two tabs that save within a few milliseconds can lose one. If any part of a save can't be read, every floor shows as unplayed, with no notice, and the next save moves that text to the key `progress.unread`. A record for each floor would mend most of this, but existing saves would have to be moved over.
 
