@@ -1,11 +1,7 @@
-import test_tabs { BrowserTab, css, open_tab }
-import ./playing { bar, beats_with, follow_hints, go_to, heading, knock, said }
+import test_tabs { css, open_tab }
+import ./playing { bar, beats_with, follow_hints, go_to, heading, knock, label_of, said }
 
 with test_tabs
-
-fn label_of(tab: BrowserTab, floor: Int) -> Text? {
-  tab.attribute(css(".storey[data-floor='{floor}']"), "aria-label")
-}
 
 test "each floor has its own neighbor and figure" {
   tab = open_tab("/")

@@ -39,6 +39,10 @@ pub fn beats_with(tab: BrowserTab, selector: Str) -> List<Int> {
 
 pub fn go_to(tab: BrowserTab, floor: Int) { tab.click(css(".storey[data-floor='{floor}']")) }
 
+pub fn label_of(tab: BrowserTab, floor: Int) -> Text? {
+  tab.attribute(css(".storey[data-floor='{floor}']"), "aria-label")
+}
+
 pub fn heading(tab: BrowserTab) -> Text { tab.texts(css("main h2")).join("") }
 
 pub fn follow_hints(tab: BrowserTab) {
