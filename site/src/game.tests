@@ -15,7 +15,7 @@ fn taps_in(home: Home) -> List<Int> {
 type Beat = Int where 0 <= it < 12
 
 // Knocks at random would seldom fill a bar, so `finish` makes the right ones, with no hint.
-type Move = knock_on(Beat) | undo | restart | hint | enter(Home) | finish
+type Move = knock_on(Beat) | undo | restart | hint | enter(Home) | reload | finish
 type Moves = List<Move> where it.size <= 10
 
 data Model {
@@ -27,6 +27,8 @@ data Model {
   remark: Text? = none,
   // Each floor that has been finished, and the slips that it took.
   finishes: List<(Home, Int)> = [],
+  // The floor, knocks and slips after each move that has been made.
+  history: List<(Home, List<Int>, Int)> = [],
 }
 
 fn landed(home: Home, knocks: [Int]) -> List<Int> {
@@ -49,6 +51,25 @@ fn filling(home: Home, knocks: [Int], next: Int = 0) -> List<Int>? {
 fn Model.is_full(self) -> Bool { landed(@home, @knocks).size == @home.beats }
 fn Model.is_stuck(self) -> Bool { filling(@home, @knocks) is none }
 
+fn Model.is_half_played(self) -> Bool { not @is_full() and (@knocks.size > 0 or @slips > 0) }
+fn Model.note_move(edit self) { @history.push((@home, @knocks, @slips)) }
+
+fn Model.afresh(self, home: Home) -> Model {
+  Model { home, finishes: @finishes, history: @history }
+}
+
+fn Model.back_at(self, home: Home) -> Model {
+  (_, knocks, slips) = @history.last_where(move => move.0 == home) else return @afresh(home)
+  left = Model { ..@afresh(home), knocks, slips }
+  if left.is_half_played() { left } else { @afresh(home) }
+}
+
+// Returns none if the page opens above these two floors.
+fn Model.opening(self) -> Home? {
+  if @history.last() is some(move) and @back_at(move.0).is_half_played() { return move.0 }
+  Home.all.first_where(home => not @finishes.any(finish => finish.0 == home))
+}
+
 fn Model.knock_on(edit self, tab: BrowserTab, beat: Int) {
   playing.knock(tab, [beat + 1])
   if @is_full() or @is_stuck() { return }
@@ -61,6 +82,7 @@ fn Model.knock_on(edit self, tab: BrowserTab, beat: Int) {
   @remark = none
   if @is_stuck() { @slips += 1 }
   if @is_full() { @finishes.push((@home, @slips)) }
+  @note_move()
 }
 
 fn Model.make(edit self, tab: BrowserTab, move: Move) {
@@ -68,12 +90,14 @@ fn Model.make(edit self, tab: BrowserTab, move: Move) {
     :knock_on(beat) => @knock_on(tab, beat % @home.beats)
     :undo => {
       tab.press("z")
-      _ = @knocks.pop()
+      if @knocks.pop() is not none { @note_move() }
       @remark = none
     }
     :restart => {
       tab.press("r")
-      self = Model { home: @home, finishes: @finishes }
+      is_move = @knocks.size > 0 or @slips > 0
+      self = @afresh(@home)
+      if is_move { @note_move() }
     }
     :hint => {
       tab.press("h")
@@ -82,10 +106,21 @@ fn Model.make(edit self, tab: BrowserTab, move: Move) {
       expect filling(@home, @knocks + [beat - 1]) is not none
       @remark = "{@home.tenant} whispers: try beat {beat}."
       @slips += 1
+      @note_move()
     }
     :enter(home) => {
       go_to(tab, home.floor)
-      if home != @home { self = Model { home, finishes: @finishes } }
+      if home != @home { self = @back_at(home) }
+    }
+    :reload => {
+      tab.reload()
+      tab.click("Still")
+      if @opening() is none {
+        expect heading(tab) == "Mr. Finch Floor 3"
+        go_to(tab, 1)
+      }
+
+      self = @back_at(@opening() else :pip)
     }
     :finish => if filling(@home, @knocks) is some(all) {
       for beat in all[@knocks.size..] { @knock_on(tab, beat) }

@@ -1,6 +1,6 @@
 // Leaving a half-played round, by another flat or a reload, and coming back to it.
-import test_tabs { css, open_tab }
-import ./playing { bar, go_to, heading, knock, label_of, said }
+import test_tabs { BrowserTab, css, open_tab }
+import ./playing { bar, follow_hints, go_to, heading, knock, label_of, said }
 
 with test_tabs
 
@@ -76,4 +76,104 @@ test "two tabs keep each other's rounds, and neither changes the other's bar" {
   expect heading(first) == "Dolores Floor 4" and bar(first) == "A..A........A..A"
   go_to(first, 3)
   expect bar(first) == "A..BAA.BB..."
+}
+
+// game.tests has a model of the rules, for one tab on two floors. This one knows nothing of
+// figures. It remembers what each tab showed, and so it covers the attic and a second tab too.
+table Door | button: Str {
+  first    | ".storey[data-floor='1']"
+  attic    | ".attic"
+}
+
+type Beat = Int where 1 <= it <= 6
+type Step = knock_on(Beat) | undo | restart | hint | fill | enter(Door) | reload | change_tabs
+type Steps = List<Step> where it.size <= 10
+
+data Sight { heading: Text, tiles: List<Text>, is_star_lost: Bool }
+
+fn sight_of(tab: BrowserTab, is_star_lost: Bool) -> Sight {
+  Sight { heading: heading(tab), tiles: tab.texts(css(".tile text")), is_star_lost }
+}
+
+fn Sight.door(self) -> Door {
+  if @heading.contains("Lodger") { :attic } else { :first }
+}
+
+fn Sight.knocked(self) -> Int { @tiles.count(mark => mark[0] is 'A'..='Z') }
+
+fn Sight.is_half_played(self) -> Bool {
+  @knocked() < @tiles.size and (@knocked() > 0 or @is_star_lost)
+}
+
+// What a flat should open on, given what was showing after each move.
+fn kept_behind(door: Door, moves: [Sight]) -> Sight? {
+  left = try moves.last_where(sight => sight.door() == door)
+  if left.is_half_played() { left } else { none }
+}
+
+fn expect_opened(tab: BrowserTab, door: Door, moves: [Sight]) -> Sight {
+  kept = kept_behind(door, moves)
+  now = sight_of(tab, kept?.is_star_lost == true)
+  expect now.door() == door
+  if kept is some(left) { expect now == left } else { expect now.knocked() == 0 }
+  expect not said(tab).contains("whispers") and tab.count(css(".commentary.clash")) == 0
+  now
+}
+
+test "a flat opens just as its latest move left it, whichever tab made that" (steps: Steps) {
+  set_time_limit(120s)
+  var tabs = [open_tab("/"), open_tab("/")]
+  for tab in tabs { tab.click("Still") }
+  var sights = [sight_of(tabs[0], false), sight_of(tabs[1], false)]
+  var moves = List<Sight>()
+
+  for step in steps + [Step.reload] {
+    (tab, before) = (tabs[0], sights[0])
+    match step {
+      :change_tabs => {
+        tabs.swap(0, 1)
+        sights.swap(0, 1)
+      }
+      :enter(door) => {
+        tab.click(css(door.button))
+        if door == before.door() and (door == :first or before.is_half_played()) {
+          expect sight_of(tab, before.is_star_lost) == before
+        } else if door != before.door() or heading(tab) != before.heading {
+          sights[0] = expect_opened(tab, door, moves)
+        }
+      }
+      :reload => {
+        tab.reload()
+        tab.click("Still")
+        var door = Door.first
+        if moves.last() is some(latest) and latest.is_half_played() {
+          door = latest.door()
+        } else if heading(tab) == "Mrs. Okafor Floor 2" {
+          go_to(tab, 1)
+        }
+
+        sights[0] = expect_opened(tab, door, moves)
+      }
+      else => {
+        is_hinted = step is :hint | :fill and tab.is_enabled("Hint")
+        match step {
+          :knock_on(beat) => knock(tab, [beat])
+          :undo => tab.press("z")
+          :restart => tab.press("r")
+          :hint => tab.press("h")
+          else => follow_hints(tab)
+        }
+
+        is_lost = before.is_star_lost or is_hinted or said(tab).starts_with("Dead end")
+        sights[0] = sight_of(tab, is_lost and step != :restart)
+        if is_hinted or sights[0] != before { moves.push(sights[0]) }
+      }
+    }
+
+    expect sight_of(tabs[1], sights[1].is_star_lost) == sights[1]
+  }
+
+  // On an empty bar, Start over is offered just when the star has been lost.
+  while tabs[0].is_enabled("Take back") { tabs[0].press("z") }
+  expect tabs[0].is_enabled("Start over") == sights[0].is_star_lost
 }
