@@ -13,11 +13,10 @@ It's written in Stet, and draws with HTML and SVG. Stet's pages are experimental
 
 ## Open questions for the owner
 
-1. **Should a half-played round be kept?** A reload, or choosing another floor, drops its knocks without asking. The page could save one round for each flat.
-2. **Should lodgers get harder?** The brief says that later neighbors have longer, gappier figures. The ten floors do, but lodgers come in no order: the tenth has a figure of 6 beats, after the top floor's 29. They could be drawn from harder figures as the count rises.
-3. **Should a star take more than a fresh start?** You can follow the hints, start over, and repeat them for the star. The star could go only to a floor that has never had a hint, though one hint would then cost it for good.
-4. **May an answer be taken back?** The brief says that each repeats forever. The page lets you take back the latest knock, and could offer only Start over.
-5. **Is saving safe enough?** A browser that's killed can lose its last minute of saves, and two tabs that save within a few milliseconds can lose one. If any part of a save can't be read, every floor shows as unplayed, with no notice, and the next save moves that text to the key `progress.unread`. A record for each floor would mend most of this, but existing saves would have to be moved over.
+1. **Should lodgers get harder?** The brief says that later neighbors have longer, gappier figures. The ten floors do, but lodgers come in no order: the tenth has a figure of 6 beats, after the top floor's 29. They could be drawn from harder figures as the count rises.
+2. **Should a star take more than a fresh start?** You can follow the hints, start over, and repeat them for the star. The star could go only to a floor that has never had a hint, though one hint would then cost it for good.
+3. **May an answer be taken back?** The brief says that each repeats forever. The page lets you take back the latest knock, and could offer only Start over.
+4. **Is saving safe enough?** A browser that's killed can lose its last minute of saves, and two tabs that save within a few milliseconds can lose one. If any part of a save can't be read, every floor shows as unplayed, with no notice, and the next save moves that text to the key `progress.unread`. A record for each floor would mend most of this, but existing saves would have to be moved over.
 
 ## How to play
 
@@ -32,9 +31,19 @@ Where the brief is silent, the page decides as follows.
 - An answer never stops or moves while you play on. The only way to be rid of one is to rewind, by taking back the latest knock or starting over.
 - A dead end is called as soon as there is one, and no more knocks are taken until you rewind.
 - Every floor is open from the start. Finishing one from a fresh start with no dead end and no hint earns its star.
-- Choosing the flat that's already open keeps a half-played round. Otherwise the attic opens on the first lodger who hasn't been met.
-- The browser keeps each floor's latest rose, the stars and the number of lodgers met. It doesn't keep a half-played round. If a floor's saved knocks don't fill its bar, the floor counts as never finished, and its star has to be earned again.
 - If the device asks for reduced motion, the pace starts at *Still*. There's no light then, and Space knocks where the broom is.
+
+## What's kept
+
+The browser keeps each floor's latest rose, the stars, the number of lodgers met, and each flat's half-played round.
+
+- A round is half-played if its bar isn't full, and it has a knock or has lost its star. It comes back after a visit elsewhere or a reload, with its knocks in order, any dead end, and its star within reach or lost. The broom is at the last knock. A hint's or a clash's message doesn't come back.
+- So leaving a half-played round isn't a fresh start, and Start over is. A floor that was left with its bar full opens empty and fresh.
+- The attic keeps one round, with its lodger, and opens on it, by its own button or by the way on. Otherwise it opens on the first lodger who hasn't been met.
+- A move is an answered knock, a hint, or a Take back or Start over that changes the round. Choosing a flat isn't one, and nor is a refused knock.
+- A reload opens the flat of the latest move, if that round is half-played. Otherwise it opens the lowest unfinished floor, or the attic if there's none.
+- With two tabs, neither changes the bar that the other is showing. In one flat, the round with the latest move is the one kept. Choosing the floor that's already open changes nothing, and nor does choosing the attic from a half-played round there.
+- If a floor's saved knocks don't fill its bar, the floor counts as never finished, and its star has to be earned again.
 
 ## The rules, and what's proved
 
@@ -52,7 +61,7 @@ These are proved for every figure and every bar, in figure.stet, search.stet and
 
 These are proved for every move in every flat, in play.stet and voices.stet.
 
-- **A round is flawless exactly when it has had no hint and no dead end since its fresh start.** Only starting over or going to another flat is a fresh start. Taking back every knock isn't one, and nor is choosing the flat that's already open.
+- **A round is flawless exactly when it has had no hint and no dead end since its fresh start.** Starting over is a fresh start. Taking back every knock isn't one, and nor is choosing the flat that's already open.
 - **A hint or a clash that's on show is true of the bar as it is now.** A knock that's answered, a take-back and a fresh start each clear it.
 - **The figure on the bar is that of the floor's neighbor, or of that visit's lodger.**
 - **Each answer has a letter of its own,** since no bar that's offered takes more than eight knocks.
@@ -62,6 +71,9 @@ These are proved for any progress that can be read from storage, however wrong i
 - **A floor has a rose exactly when its saved knocks fill that floor's bar,** and the rose is made of those knocks. It has a star only if it has a rose.
 - **Recording a round gives a star exactly when it's flawless and its bar is full,** and only to that floor. It leaves the other floors' roses alone.
 - **Recording never takes away a star or a finished floor, or lowers the count of lodgers met.** Filling a lodger's bar brings the count up to that lodger's number, as far as 4,294,967,295.
+- **A half-played round that's kept comes back with the same knocks, and the same chance of a star.** It's where the page opens next, and in the attic, it's where the attic opens. Keeping it changes no other flat's round, and no finish.
+- **Leaving never wins back a lost star,** unless the bar was full. A flat opens fresh if its latest round wasn't half-played.
+- **A saved round is picked up only if play could have made it,** so all the rules above hold for it too: no two of its answers land together, and its dead end is called just when there is one.
 - **The way on always leads somewhere else.** From a floor, it leads to the next unfinished one above, or else the lowest below, and to the attic only when there's neither.
 
 And these are proved in lodgers.stet, seeds.stet and timing.stet.
@@ -71,14 +83,15 @@ And these are proved in lodgers.stet, seeds.stet and timing.stet.
 
 ### Where the proofs stop
 
-- They're about the rules, and not about the handlers that call them or the views that draw them. The compiler does check that only `save_finish`, in game.stet, writes to storage. That it adds to what's there, and wipes nothing, is only tested.
+- They're about the rules, and not about the handlers that call them or the views that draw them. The compiler does check that only `save_move`, in game.stet, writes to storage. That it adds to what's there, and wipes nothing, is only tested.
 - They take it that the calls in a claim return, and that the search doesn't run out of stack. It goes one call deeper for each knock.
 - Storage is trusted about a star that's saved beside knocks that fill the bar, and about the count of lodgers. Someone who edits it can give themselves either.
 - They don't say that the browser keeps what's saved. See the last of the open questions.
 
 ## What's only tested
 
-- That each key and button makes the right move, that a button is offered when its move can be made, and that a full bar is saved. On the first two floors, random play is compared with a plain model of the rules, in game.tests.
+- That each key and button makes the right move, that a button is offered when its move can be made, and that each move is saved, and reads back. On the first two floors, random play and reloads are compared with a plain model of the rules, in game.tests.
+- That a flat opens as its latest move left it, with two tabs and in the attic too. Random play is compared with what each tab showed, in returning.tests.
 - That choosing the open flat keeps a half-played round, and that pressing a control doesn't scroll the page.
 - That the page shows what the rules work out: the tiles, letters, preview, puffs, arcs, dancers, roses, stars and messages, and the broom's label for screen readers.
 - That the eight answers' colors differ. The test reads them from style.css.

@@ -9,8 +9,8 @@ import ./game
 import ./help { Help }
 import ./stage { Stage, focus_stage }
 
-// Only save_finish writes to storage. What it writes is tested, in building.tests.
-claim never uses Storage.set except [game.save_finish]
+// Only save_move writes to storage. What it writes is only tested.
+claim never uses Storage.set except [game.save_move]
 
 view Page() {
   var listener = shortcuts.Listener()

@@ -48,7 +48,7 @@ pub view Controls() {
     <button class.urged={game.status == :dead_end} disabled={@is_empty} on.click={run(:take_back)}>
       <Icon name={icons.undo_2}/>"Take back"
     </button>
-    <button disabled={@is_empty and game.is_flawless} on.click={run(:start_over)}>
+    <button disabled={not game.can_start_over} on.click={run(:start_over)}>
       <Icon name={icons.rotate_ccw}/>"Start over"
     </button>
     <button disabled={game.status != :open} on.click={run(:hint)}>

@@ -1,9 +1,16 @@
 // The places that can be visited, and who's at home in each.
+import json { Json }
 import ./lodgers { lodger }
 import ./neighbors { Floor, Neighbor, living_on }
 
 // The attic has a different lodger on each visit.
 pub type Flat = floor(Floor) | attic(visit: u32)
+pub Flat is Json
+
+// The attic is one flat, whoever is lodging there.
+pub fn is_same_flat(one: Flat, other: Flat) -> Bool {
+  one == other or (one is :attic(_) and other is :attic(_))
+}
 
 pub fn neighbor_in(flat: Flat) -> Neighbor {
   claim if flat is :floor(floor) { result == living_on(floor) }

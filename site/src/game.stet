@@ -1,41 +1,40 @@
 // The game that's being played, and the moves that change it. Their rules are in play.stet.
 import storage
 import ./flats { Flat }
-import ./play { Play }
 import ./progress { Progress }
 
 live saved = storage.slot("progress", Progress())
 pub live progress = @saved.value
 
-var current = Play(@progress.flat_after(0))
+var current = @progress.play_in(@progress.opening())
 pub live flat = @current.flat
 pub live neighbor = @current.neighbor
 pub live round = @current.round
 pub live remark = @current.remark
 pub live is_flawless = @current.is_flawless
+pub live can_start_over = @current.can_start_over()
 pub live status = @round.status()
 pub live beats = @round.figure.beats
 pub live next_flat = @progress.way_on_from(@flat)
 
-// The beat that the broom is under.
-pub var aim = 0
+// The beat that the broom is under. In a round that's picked up again, it's at the last knock.
+pub var aim = @round.knocks.last() else 0
 pub var swings = 0
 
 // The broom stays where it has just knocked, and it would be alarming to show a clash there.
 pub live is_previewing = @status == :open and not @round.knocks.has(@aim)
 
-live is_half_played = @status != :complete and not @round.knocks.is_empty()
-
-// The attic opens on the first lodger who hasn't been met, but a half-played round there is kept.
-pub live attic: Flat = if @flat is :attic(_) and @is_half_played {
-  @flat
-} else {
-  :attic(@progress.lodgers_met)
+// Where choosing the attic leads. A half-played round there stays, whatever another tab has saved.
+pub live attic: Flat = match @flat {
+  :attic(_) if @current.is_half_played() => @flat
+  :attic(_) if @status == :complete => @next_flat
+  else => @progress.attic()
 }
 
 pub fn visit(chosen: Flat) {
-  if chosen != @flat { @aim = 0 }
-  @current.visit(chosen)
+  play = @progress.play_in(chosen)
+  if chosen != @flat { @aim = play.round.knocks.last() else 0 }
+  @current.visit(play)
 }
 
 pub fn move_on() {
@@ -46,20 +45,34 @@ pub fn aim_at(beat: Int) { @aim = beat.floor_mod(@beats) }
 
 pub fn knock(beat: Int) {
   aim_at(beat)
-  if @current.knock(@aim) == :stopped { return }
-  @swings += 1
-  if @status == :complete { save_finish() }
+  reply = @current.knock(@aim)
+  if reply != :stopped { @swings += 1 }
+  if reply == :answered { save_move() }
 }
 
-fn save_finish() {
-  finished = @current
-  @saved.change(it => it.record(finished))
+pub fn take_back() {
+  has_knock = not @round.knocks.is_empty()
+  @current.take_back()
+  if has_knock { save_move() }
 }
 
-pub fn take_back() { @current.take_back() }
-
-pub fn start_over() { @current.start_over() }
+pub fn start_over() {
+  if not @can_start_over { return }
+  @current.start_over()
+  save_move()
+}
 
 pub fn ask_for_hint() {
-  if @current.ask_for_hint() is some(beat) { aim_at(beat) }
+  aim_at(@current.ask_for_hint() else return)
+  save_move()
+}
+
+// This replaces the flat's kept round, which may be another tab's. So it isn't called for a press
+// that's refused, or that has nothing to do.
+fn save_move() {
+  played = @current
+  @saved.change(it => {
+    it.record(played)
+    it.keep(played)
+  })
 }

@@ -1,9 +1,9 @@
 // A round as it's being played: whose it is, what's said about it, and whether it can earn a star.
 import ./counting { each_answer_counts }
-import ./figure { interlocks }
+import ./figure { fills, interlocks }
 import ./flats { Flat, neighbor_in }
 import ./neighbors { Neighbor }
-import ./round { Reply, Round }
+import ./round { Reply, Round, can_be_played }
 import ./search { can_complete }
 import ./voices { letter_of, letters_differ, voice_count }
 
@@ -33,7 +33,7 @@ pub type Play {
   }
   claim every method except [start_over, visit] { old @is_flawless or not @is_flawless }
 
-spec fn is_fresh(play: Play) -> Bool {
+pub spec fn is_fresh(play: Play) -> Bool {
   play.round.knocks.is_empty() and play.remark is none and play.is_flawless
 }
 
@@ -44,11 +44,38 @@ pub fn Play.new(flat: Flat) -> Play {
   Play { flat, neighbor, round: neighbor.round, remark: none, is_flawless: true }
 }
 
-// Choosing the flat that's already open mustn't throw away the knocks that have been made there.
-pub fn Play.visit(edit self, chosen: Flat) {
-  claim if chosen == old @flat { self == old self } else { @flat == chosen and is_fresh(self) }
+// Picks a round up where it was left. Returns none if play couldn't have left it so.
+pub fn Play.resumed(flat: Flat, knocks: [Int], is_flawless: Bool) -> Play? {
+  spec figure = neighbor_in(flat).round.figure
+  claim (result is not none)
+    == (can_be_played(figure, knocks) and (can_complete(figure, knocks) or not is_flawless))
+  claim if result is some(play) {
+    play.flat == flat
+      and play.round.knocks == knocks
+      and play.is_flawless == is_flawless
+      and play.remark is none
+  }
 
-  if chosen != @flat { self = Play(chosen) }
+  neighbor = neighbor_in(flat)
+  round = try neighbor.round.replayed(knocks)
+  if is_flawless and round.status() == :dead_end { return none }
+  Play { flat, neighbor, round, remark: none, is_flawless }
+}
+
+pub fn Play.is_half_played(self) -> Bool {
+  claim result == (not fills(@round.figure, @round.knocks) and not is_fresh(self))
+
+  @round.status() != :complete and @can_start_over()
+}
+
+// Whether starting over would change anything.
+pub fn Play.can_start_over(self) -> Bool { not (@round.knocks.is_empty() and @is_flawless) }
+
+// Choosing the flat that's already open mustn't throw away the knocks that have been made there.
+pub fn Play.visit(edit self, chosen: Play) {
+  claim if chosen.flat == old @flat { self == old self } else { self == chosen }
+
+  if chosen.flat != @flat { self = chosen }
 }
 
 pub fn Play.start_over(edit self) {

@@ -1,16 +1,31 @@
 // What the player has done so far, which is kept in the browser.
 import json { Json }
 import ./figure { fills }
-import ./flats { Flat }
+import ./flats { Flat, is_same_flat }
 import ./neighbors { Floor, floors, living_on }
-import ./play { Play }
+import ./play { Play, is_fresh }
 import ./round { Round }
 
 // The knocks that last filled a floor's bar. A star is for doing so with no hint and no dead end.
 pub data Finish { floor: Int, knocks: List<Int>, has_star: Bool }
 Finish is Json
 
-pub type Progress { finishes: List<Finish> = [], pub readonly lodgers_met: u32 = 0 }
+// A half-played round, as its latest move left it.
+pub data Kept { flat: Flat, knocks: List<Int>, is_flawless: Bool }
+Kept is Json
+
+// Storage can hold anything, so this is none unless play could have left such a round half-played.
+fn Kept.resumed(self) -> Play? {
+  play = try Play.resumed(@flat, @knocks, @is_flawless)
+  if play.is_half_played() { play } else { none }
+}
+
+pub type Progress {
+  finishes: List<Finish> = [],
+  pub readonly lodgers_met: u32 = 0,
+  rounds: List<Kept> = [],
+  latest_move: Flat? = none,
+}
   // Nothing that has been won is ever taken away.
   claim every method { @lodgers_met >= old @lodgers_met }
   claim every method {
@@ -83,6 +98,8 @@ pub fn Progress.record(edit self, play: Play) {
     @lodgers_met == old @lodgers_met
   }
 
+  claim @rounds == old @rounds and @latest_move == old @latest_move
+
   if play.round.status() != :complete { return }
   match play.flat {
     :floor(floor) => {
@@ -94,11 +111,68 @@ pub fn Progress.record(edit self, play: Play) {
   }
 }
 
+// The half-played round that this flat keeps. In the attic, it may be with another lodger.
+fn Progress.kept_in(self, flat: Flat) -> Play? {
+  kept = try @rounds.last_where(kept => is_same_flat(kept.flat, flat))
+  kept.resumed()
+}
+
+// The round that's on the bar on arriving in this flat.
+pub fn Progress.play_in(self, flat: Flat) -> Play {
+  claim result.flat == flat and result.remark is none
+  claim result.is_half_played() or is_fresh(result)
+
+  if @kept_in(flat) is some(play) and play.flat == flat { play } else { Play(flat) }
+}
+
+// The attic opens on its half-played round, or else on the first lodger who hasn't been met.
+pub fn Progress.attic(self) -> Flat {
+  claim result is :attic(visit) and (visit == @lodgers_met or @play_in(result).is_half_played())
+
+  unmet = Flat.attic(@lodgers_met)
+  @kept_in(unmet)?.flat else unmet
+}
+
+// Where the page opens.
+pub fn Progress.opening(self) -> Flat {
+  if @latest_move is some(flat) and @play_in(flat).is_half_played() { flat } else { @flat_after(0) }
+}
+
+// Notes the move that has just been made, in place of whatever round that flat was keeping.
+pub fn Progress.keep(edit self, play: Play) {
+  // A half-played round comes back as it was left, and is where the page and the attic open.
+  claim if play.is_half_played() {
+    @play_in(play.flat).round == play.round
+      and @play_in(play.flat).is_flawless == play.is_flawless
+      and @opening() == play.flat
+      and if play.flat is :attic(_) { @attic() == play.flat }
+  } else {
+    is_fresh(@play_in(play.flat)) and @opening() == @flat_after(0)
+  }
+
+  // Leaving never wins back a lost star, until the bar has been filled.
+  claim if @play_in(play.flat).is_flawless {
+    play.is_flawless or fills(play.round.figure, play.round.knocks)
+  }
+
+  // Every other flat keeps its own round, and nothing else is touched.
+  claim every other: Flat {
+    is_same_flat(other, play.flat) or @kept_in(other) == old @kept_in(other)
+  }
+
+  claim @finishes == old @finishes and @lodgers_met == old @lodgers_met
+
+  @latest_move = play.flat
+  @rounds.retain(kept => not is_same_flat(kept.flat, play.flat))
+  if not play.is_half_played() { return }
+  @rounds.push(Kept { flat: play.flat, knocks: play.round.knocks, is_flawless: play.is_flawless })
+}
+
 // The lowest unfinished floor above this one, or else the lowest below it, or else the attic.
 pub fn Progress.flat_after(self, floor: Int) -> Flat {
   claim match result {
     :floor(next) => next != floor and not is_finished(self, next)
-    :attic(visit) => visit == @lodgers_met
+    :attic(_) => result == @attic()
   }
 
   // No floor that's still to be done is passed over.
@@ -110,8 +184,7 @@ pub fn Progress.flat_after(self, floor: Int) -> Flat {
   }
 
   waiting = floors().filter(other => other != floor and @finished_round(other) is none)
-  next = waiting.first_where(other => other > floor)
-    else (waiting.first() else return :attic(@lodgers_met))
+  next = waiting.first_where(other => other > floor) else (waiting.first() else return @attic())
   :floor(next)
 }
 
@@ -121,11 +194,13 @@ pub fn Progress.way_on_from(self, flat: Flat) -> Flat {
   claim result != flat
   claim match flat {
     :floor(floor) => result == @flat_after(floor)
+    :attic(_) if @attic() != flat => result == @attic()
     :attic(visit) => result is :attic(next) and (next == @lodgers_met or visit == @lodgers_met)
   }
 
   match flat {
     :floor(floor) => @flat_after(floor)
+    :attic(_) if @attic() != flat => @attic()
     :attic(visit) => :attic(if @lodgers_met == visit { visit +% 1 } else { @lodgers_met })
   }
 }

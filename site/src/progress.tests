@@ -60,3 +60,29 @@ test "whatever was saved before, a finish is there when it's read back" (
   read_back = json.decode<Progress>(json.encode(after))
   expect read_back == after and read_back.finished_round(floor) is not none
 }
+
+test "the way on leads to the attic's half-played round" {
+  var progress = Progress(), play = Play(:attic(0))
+  for floor in floors() { progress.record(solved(:floor(floor))) }
+  progress.record(solved(:attic(2)))
+  _ = play.knock(0)
+  progress.keep(play)
+  expect progress.way_on_from(:floor(10)) == :attic(0)
+  expect progress.way_on_from(:attic(2)) == :attic(0)
+  expect progress.way_on_from(:attic(0)) == :attic(3)
+}
+
+test "whatever was saved before, a half-played round is there when it's read back" (
+  before: Progress,
+  flat: Flat,
+  beats: List<u8>,
+) {
+  var after = copy before, play = Play(flat)
+  for beat in beats { _ = play.knock(Int(beat) % play.round.figure.beats) }
+  after.keep(play)
+  read_back = json.decode<Progress>(json.encode(after))
+  expect read_back == after
+  if play.is_half_played() {
+    expect read_back.play_in(read_back.opening()).round == play.round
+  }
+}

@@ -177,3 +177,47 @@ test "a flat opens just as its latest move left it, whichever tab made that" (st
   while tabs[0].is_enabled("Take back") { tabs[0].press("z") }
   expect tabs[0].is_enabled("Start over") == sights[0].is_star_lost
 }
+
+test "the attic opens on its round even with a lodger who's been met" {
+  tab = open_tab("/")
+  tab.click("Attic")
+  follow_hints(tab)
+  tab.click("Take back")
+  left = (heading(tab), bar(tab))
+  expect tab.texts(css(".attic small")) == ["1 lodger met"]
+  go_to(tab, 1)
+  tab.click("Attic")
+  expect (heading(tab), bar(tab)) == left
+  tab.reload()
+  expect (heading(tab), bar(tab)) == left
+}
+
+test "a press that's refused, or has nothing to do, doesn't replace another tab's round" {
+  (idle, busy) = (open_tab("/"), open_tab("/"))
+  is_refused = each(true, false)
+  if is_refused { knock(idle, [2]) }
+  knock(busy, [1, 3])
+  if is_refused {
+    knock(idle, [3])
+  } else {
+    for key in ["z", "r"] { idle.press(key) }
+  }
+
+  idle.reload()
+  expect bar(idle) == "AABB.."
+}
+
+test "while storage is full, a round is kept through a visit, and saved with a later move" {
+  tab = open_tab("/")
+  tab.set_storage_full(true)
+  knock(tab, [2])
+  go_to(tab, 3)
+  go_to(tab, 1)
+  expect bar(tab) == ".AA..." and tab.texts(css(".aim")) == ["2"]
+  tab.set_storage_full(false)
+  go_to(tab, 3)
+  knock(tab, [1])
+  tab.reload()
+  go_to(tab, 1)
+  expect bar(tab) == ".AA..."
+}

@@ -43,6 +43,36 @@ pub fn Round.filled_by(take figure: Figure, take knocks: List<Int>) -> Round? {
   Round { figure, knocks }
 }
 
+// Whether play could have made these knocks in this order: no clash, and none after a dead end.
+pub spec fn can_be_played(figure: Figure, knocks: [Int]) -> Bool {
+  interlocks(figure, knocks)
+    and every made in 0..knocks.size { can_complete(figure, knocks[..made]) }
+}
+
+// The round that these knocks would make from an empty bar. They may be any numbers at all.
+pub fn Round.replayed(self, knocks: [Int]) -> Round? {
+  claim (result is not none) == can_be_played(@figure, knocks)
+  claim if result is some(round) { round.figure == @figure and round.knocks == knocks }
+
+  var round = Round { figure: @figure, knocks: [] }
+  for made, beat in knocks {
+    invariant round.figure == @figure and round.knocks == knocks[..made]
+
+    // If all of the knocks can be played, then so can this one.
+    prove if can_be_played(@figure, knocks) {
+      interlocks(@figure, knocks[..made] + [beat]) and landings(@figure, knocks[..made], beat) == 0
+    } by {
+      prove knocks == knocks[..made] + [beat] + knocks[made + 1..]
+      prove if @figure.has_beat(beat) { @figure.lands(beat, beat) }
+      prove landings(@figure, knocks, beat) >= landings(@figure, knocks[..made] + [beat], beat)
+    }
+
+    if not @figure.has_beat(beat) or round.knock(beat) != :answered { return none }
+  }
+
+  round
+}
+
 pub fn Round.status(self) -> Status {
   claim (result == :complete) == fills(@figure, @knocks)
   claim (result == :dead_end) == (not can_complete(@figure, @knocks))
