@@ -51,3 +51,7 @@ pub fn follow_hints(tab: BrowserTab) {
     tab.press("enter")
   }
 }
+
+pub fn tells_of_loss(tab: BrowserTab) -> Bool {
+  tab.is_visible("Some saved progress couldn't be read.")
+}
