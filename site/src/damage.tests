@@ -1,6 +1,6 @@
 // Opening the page on a save that's partly or wholly unreadable.
 import test_tabs { BrowserTab, css, open_blank_tab, open_tab }
-import ./playing { bar, heading, knock, label_of, tells_of_loss }
+import ./playing { bar, go_to, heading, knock, label_of, tells_of_loss }
 
 with test_tabs
 
@@ -52,4 +52,67 @@ test "a save that can't be read at all is a fresh start, and the page says so" {
   expect tells_of_loss(tab)
   knock(tab, [1])
   expect tab.stored(:local, "progress.unread") == "nonsense"
+}
+
+// The parts of a save, each of which has to stand or fall alone. The # is where its value goes.
+table Part | form: Str                                 | value: Str {
+  star     | `{"floor":1,"knocks":#,"has_star":true}`  | "[0,2,4]"
+  finish   | `{"floor":3,"knocks":#,"has_star":false}` | "[0,3,6,9]"
+  count    | "#"                                       | "4"
+  round    | `{"flat":{"floor":1},"knocks":#,"is_flawless":false}` | "[0,3]"
+  lodging  | `{"flat":{"attic":0},"knocks":#,"is_flawless":true}` | "[0]"
+}
+
+// None of these will do for any part. The last few leave a save that isn't JSON at all.
+table Junk    | text: Str {
+  word        | `"oops"`
+  null        | "null"
+  negative    | "-1"
+  fraction    | "4.5"
+  huge        | "99999999999999999999"
+  record      | `{"a":1,"a":2}`
+  off_the_bar | "[99]"
+  clash       | "[0,0]"
+  nothing     | ""
+  bare_word   | "oops"
+  open_quote  | `"`
+  open_list   | "[0,"
+  open_brace  | "\{"
+  close_brace | "\}"
+}
+
+data Harm { part: Part, junk: Junk, is_whole_part: Bool }
+type Harms = List<Harm> where it.size <= 3
+
+fn written(part: Part, harms: [Harm]) -> Text {
+  harm = harms.first_where(harm => harm.part == part) else return part.form.replace("#", part.value)
+  if harm.is_whole_part { harm.junk.text } else { part.form.replace("#", harm.junk.text) }
+}
+
+fn parts_shown(tab: BrowserTab) -> List<Part> {
+  var shown = List<Part>()
+  if label_of(tab, 1) == "Floor 1, Little Pip, starred" { shown.push(:star) }
+  if label_of(tab, 3) == "Floor 3, Mr. Finch, finished" { shown.push(:finish) }
+  if tab.texts(css(".attic small")) == ["4 lodgers met"] { shown.push(:count) }
+  go_to(tab, 1)
+  if bar(tab) == "AA?BB?" { shown.push(:round) }
+  tab.click("Attic")
+  if tab.count(css(".filled")) == 4 { shown.push(:lodging) }
+  shown
+}
+
+test "damage costs just the parts that it touches, and is told of and set aside" (harms: Harms) {
+  set_time_limit(120s)
+  var text: Text =
+    `{"finishes":[<star>,<finish>],"lodgers_met":<count>,"rounds":[<round>,<lodging>]}`
+  for part in Part.all { text = text.replace("<{part.name}>", written(part, harms)) }
+  unharmed = Part.all.filter(part => not harms.any(harm => harm.part == part))
+
+  tab = open_on(text)
+  expect parts_shown(tab) == unharmed and tells_of_loss(tab) == (harms.size > 0)
+  go_to(tab, 2)
+  knock(tab, [1])
+  tab.reload()
+  expect parts_shown(tab) == unharmed and not tells_of_loss(tab)
+  expect tab.stored(:local, "progress.unread") == if harms.is_empty() { none } else { some(text) }
 }
