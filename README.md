@@ -11,13 +11,6 @@ There are ten floors, with longer and gappier figures as you climb, and an attic
 
 It's written in Stet, and draws with HTML and SVG. Stet's pages are experimental, and this one has only been tried in Chromium.
 
-## Open questions for the owner
-
-1. **Should lodgers get harder?** The brief says that later neighbors have longer, gappier figures. The ten floors do, but lodgers come in no order: the tenth has a figure of 6 beats, after the top floor's 29. They could be drawn from harder figures as the count rises.
-2. **Should a star take more than a fresh start?** You can follow the hints, start over, and repeat them for the star. The star could go only to a floor that has never had a hint, though one hint would then cost it for good.
-3. **May an answer be taken back?** The brief says that each repeats forever. The page lets you take back the latest knock, and could offer only Start over.
-4. **Is saving safe enough?** A browser that's killed can lose its last minute of saves, and two tabs that save within a few milliseconds can lose one. If any part of a save can't be read, every floor shows as unplayed, with no notice, and the next save moves that text to the key `progress.unread`. A record for each floor would mend most of this, but existing saves would have to be moved over.
-
 ## How to play
 
 - **Knock on a beat:** click it, or slide a finger to it and let go, or use ← → and Enter. Dashes show where the answer would land, and a cross where it would clash.
@@ -26,11 +19,12 @@ It's written in Stet, and draws with HTML and SVG. Stet's pages are experimental
 
 Where the brief is silent, the page decides as follows.
 
+- The brief's "later neighbors" are the ten floors. Lodgers are visitors, and come in no order of difficulty.
 - A figure's first tap falls on the beat that was knocked.
 - A knock whose answer would land with another is refused, and costs nothing.
-- An answer never stops or moves while you play on. The only way to be rid of one is to rewind, by taking back the latest knock or starting over.
+- An answer repeats forever in play, and never stops or moves. The only way to be rid of one is to rewind the game, by taking back the latest knock or starting over.
 - A dead end is called as soon as there is one, and no more knocks are taken until you rewind.
-- Every floor is open from the start. Finishing one from a fresh start with no dead end and no hint earns its star.
+- Every floor is open from the start. Finishing one from a fresh start with no dead end and no hint earns its star. Hints, then Start over and a clean round, earn it too, since learning a figure is fair.
 - If the device asks for reduced motion, the pace starts at *Still*. There's no light then, and Space knocks where the broom is.
 
 ## What's kept
@@ -43,7 +37,15 @@ The browser keeps each floor's latest rose, the stars, the number of lodgers met
 - A move is an answered knock, a hint, or a Take back or Start over that changes the round. Choosing a flat isn't one, and nor is a refused knock.
 - A reload opens the flat of the latest move, if that round is half-played. Otherwise it opens the lowest unfinished floor, or the attic if there's none.
 - With two tabs, neither changes the bar that the other is showing. In one flat, the round with the latest move is the one kept. Choosing the floor that's already open changes nothing, and nor does choosing the attic from a half-played round there.
-- If a floor's saved knocks don't fill its bar, the floor counts as never finished, and its star has to be earned again.
+
+A save can be damaged, and then as little is lost as can be.
+
+- Each floor's finish, each kept round and the count of lodgers stand or fall alone, even if the save is cut short or is no longer JSON. A damaged one counts as never saved, and if none can be read, the game starts afresh.
+- A finish that doesn't fill its bar is damaged. So is a kept round that play couldn't have left half-played, such as one with a clash, or with a dead end and its star. A name that the game doesn't know is reported as damage too.
+- The page then says "Some saved progress couldn't be read." That line stays, through reloads too, until a knock is answered in any tab. It doesn't come back for the same damage.
+- The next move copies the damaged text to the key `progress.unread`, and only then writes over it.
+
+There are two limits. A browser that's killed, or two tabs that save in the same instant, may lose the latest save. And while storage is full or refused, the page says so, and moves are kept only until a reload.
 
 ## The rules, and what's proved
 
@@ -74,6 +76,7 @@ These are proved for any progress that can be read from storage, however wrong i
 - **A half-played round that's kept comes back with the same knocks, and the same chance of a star.** It's where the page opens next, and in the attic, it's where the attic opens. Keeping it changes no other flat's round, and no finish.
 - **Leaving never wins back a lost star,** unless the bar was full. A flat opens fresh if its latest round wasn't half-played.
 - **A saved round is picked up only if play could have made it,** so all the rules above hold for it too: no two of its answers land together, and its dead end is called just when there is one.
+- **Of the parts that are found in a damaged save, every good one is kept and every bad one is dropped,** whatever is wrong with the others. Finding them in the text is only tested.
 - **The way on always leads somewhere else.** From a floor, it leads to the next unfinished one above, or else the lowest below, and to the attic only when there's neither.
 
 And these are proved in lodgers.stet, seeds.stet and timing.stet.
@@ -86,7 +89,7 @@ And these are proved in lodgers.stet, seeds.stet and timing.stet.
 - They're about the rules, and not about the handlers that call them or the views that draw them. The compiler does check that only `save_move`, in game.stet, writes to storage. That it adds to what's there, and wipes nothing, is only tested.
 - They take it that the calls in a claim return, and that the search doesn't run out of stack. It goes one call deeper for each knock.
 - Storage is trusted about a star that's saved beside knocks that fill the bar, and about the count of lodgers. Someone who edits it can give themselves either.
-- They don't say that the browser keeps what's saved. See the last of the open questions.
+- They don't say that the browser keeps what's saved. See the limits under *What's kept*.
 
 ## What's only tested
 
@@ -96,7 +99,8 @@ And these are proved in lodgers.stet, seeds.stet and timing.stet.
 - That the page shows what the rules work out: the tiles, letters, preview, puffs, arcs, dancers, roses, stars and messages, and the broom's label for screen readers.
 - That the eight answers' colors differ. The test reads them from style.css.
 - The pointer and touch, that the browser's frames drive the light, and that a knock in time falls on the lit beat. Every floor is played in time at the lively pace, with 200 ms to react.
-- Saving, reloading, two tabs at once, and storage that's full or can't be read.
+- Saving, reloading, two tabs at once, and storage that's full.
+- That the parts of a damaged save are found, that its text is set aside, and when the line about it shows. One save is cut short, and has a character lost, changed or added, at every position.
 - That each neighbor's figure is longer and gappier than the last. That it fills its bar in eight knocks or fewer is checked by the build.
 - That lodgers differ. No two of the first thousand are the same, though a name or a figure can come again.
 
@@ -111,7 +115,7 @@ Everything is in site/src, with each file's tests and styles beside it.
 | The rules | figure, search, counting, round, play, progress |
 | The cast | flats, neighbors, lodgers, seeds, looks, voices |
 | Geometry, time and wording | layout, timing, choreography, ring, words |
-| State | game, tempo |
+| State | game, saves, tempo |
 | The page | app, billing, commentary, controls, building, help |
 | The stage | stage, rooms, bar, plaster, troupe, dancer, sweeper |
 | The party | party, roof, rose |

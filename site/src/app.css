@@ -31,6 +31,21 @@ main {
   padding-bottom: 20px;
 }
 
+.scene { position: relative }
+
+/* It lies over the scenery, so that nothing moves under the player's finger when it goes. */
+.loss {
+  position: absolute;
+  inset: 8px 8px auto;
+  width: fit-content;
+  margin: 0 auto;
+  padding: 4px 14px;
+  border-radius: var(--radius);
+  background: var(--cream);
+  color: var(--ink);
+  pointer-events: none;
+}
+
 @media (max-width: 940px) {
   .page {
     grid-template: "title" auto "main" auto "building" 1fr / minmax(0, 1fr);

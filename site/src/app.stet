@@ -39,7 +39,12 @@ view Page() {
     </header>
     <main>
       <Billing/>
-      <Stage/>
+      <div class="scene">
+        <Stage/>
+        if game.progress.has_loss {
+          <p class="loss" role="alert">"Some saved progress couldn't be read."</p>
+        }
+      </div>
       <Commentary/>
       <Controls/>
     </main>

@@ -116,3 +116,40 @@ test "damage costs just the parts that it touches, and is told of and set aside"
   expect parts_shown(tab) == unharmed and not tells_of_loss(tab)
   expect tab.stored(:local, "progress.unread") == if harms.is_empty() { none } else { some(text) }
 }
+
+test "the line stays through hints, clashes, visits and reloads, until a knock is answered" {
+  tab = open_on(
+    `{"lodgers_met":"x","rounds":[{"flat":{"floor":1},"knocks":[0],"is_flawless":true}]}`
+  )
+  knock(tab, [2])
+  tab.click("Hint")
+  go_to(tab, 2)
+  tab.reload()
+  expect tells_of_loss(tab)
+  knock(tab, [3])
+  expect bar(tab) == "AABB.." and not tells_of_loss(tab)
+}
+
+test "damage that a tab comes upon as it saves is set aside and told of, and costs nothing more" {
+  tab = open_tab("/")
+  go_to(tab, 2)
+  tab.store(:local, "progress", damaged_save, is_heard: false)
+  knock(tab, [1])
+  expect_the_rest(tab)
+  expect tells_of_loss(tab) and tab.stored(:local, "progress.unread") == damaged_save
+}
+
+test "while there's no room to set a damaged save aside, it isn't written over" {
+  tab = open_on(damaged_save)
+  tab.set_storage_full(true)
+  knock(tab, [1, 2])
+  go_to(tab, 1)
+  go_to(tab, 2)
+  expect bar(tab) == "ABAB........" and not tells_of_loss(tab)
+  expect tab.stored(:local, "progress") == damaged_save
+  tab.set_storage_full(false)
+  knock(tab, [5])
+  tab.reload()
+  expect_the_rest(tab)
+  expect bar(tab) == "ABABC.C....." and tab.stored(:local, "progress.unread") == damaged_save
+}

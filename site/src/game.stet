@@ -2,9 +2,14 @@
 import storage
 import ./flats { Flat }
 import ./progress { Progress }
+import ./saves { read_whole, salvage }
 
-live saved = storage.slot("progress", Progress())
-pub live progress = @saved.value
+// Both slots read the same text. The first writes it, and takes any damage to make all of it
+// unreadable, since a slot sets such text aside before writing over it.
+live saved = storage.slot("progress", Progress(), from_text: read_whole)
+live salvaged = storage.slot("progress", Progress(), from_text: text => some(salvage(text)))
+live is_damaged = @saved.is_unreadable and @saved.found is none
+pub live progress = if @is_damaged { @salvaged.value } else { @saved.value }
 
 var current = @progress.play_in(@progress.opening())
 pub live flat = @current.flat
@@ -47,7 +52,7 @@ pub fn knock(beat: Int) {
   aim_at(beat)
   reply = @current.knock(@aim)
   if reply != :stopped { @swings += 1 }
-  if reply == :answered { save_move() }
+  if reply == :answered { save_move(dismisses_loss: @progress.has_loss) }
 }
 
 pub fn take_back() {
@@ -69,10 +74,17 @@ pub fn ask_for_hint() {
 
 // This replaces the flat's kept round, which may be another tab's. So it isn't called for a press
 // that's refused, or that has nothing to do.
-fn save_move() {
+fn save_move(dismisses_loss: Bool = false) {
+  @saved.read_again()
+  if @is_damaged {
+    @salvaged.read_again()
+    @saved.set(@salvaged.value)
+  }
+
   played = @current
   @saved.change(it => {
     it.record(played)
     it.keep(played)
+    if dismisses_loss { it.dismiss_loss() }
   })
 }

@@ -1,21 +1,48 @@
 // What the player has done so far, which is kept in the browser.
 import json { Json }
 import ./figure { fills }
-import ./flats { Flat, is_same_flat }
+import ./flats { Flat, is_same_flat, neighbor_in }
 import ./neighbors { Floor, floors, living_on }
 import ./play { Play, is_fresh }
-import ./round { Round }
+import ./round { Round, can_be_played }
+import ./search { can_complete }
 
 // The knocks that last filled a floor's bar. A star is for doing so with no hint and no dead end.
 pub data Finish { floor: Int, knocks: List<Int>, has_star: Bool }
-Finish is Json
+pub Finish is Json
+
+spec fn fills_its_bar(finish: Finish) -> Bool {
+  Floor.of(finish.floor) is some(floor) and fills(living_on(floor).round.figure, finish.knocks)
+}
+
+fn Finish.is_sound(self) -> Bool {
+  claim result == fills_its_bar(self)
+
+  floor = Floor.of(@floor) else return false
+  Round.filled_by(living_on(floor).round.figure, @knocks) is not none
+}
 
 // A half-played round, as its latest move left it.
 pub data Kept { flat: Flat, knocks: List<Int>, is_flawless: Bool }
-Kept is Json
+pub Kept is Json
 
-// Storage can hold anything, so this is none unless play could have left such a round half-played.
+// Storage can hold anything, so a round counts only if play could have left it half-played.
+spec fn could_be_left(kept: Kept) -> Bool {
+  figure = neighbor_in(kept.flat).round.figure
+  can_be_played(figure, kept.knocks)
+    and not fills(figure, kept.knocks)
+    and (not kept.is_flawless or (kept.knocks.size > 0 and can_complete(figure, kept.knocks)))
+}
+
+fn Kept.is_sound(self) -> Bool {
+  claim result == could_be_left(self)
+
+  @resumed() is not none
+}
+
 fn Kept.resumed(self) -> Play? {
+  claim (result is not none) == could_be_left(self)
+
   play = try Play.resumed(@flat, @knocks, @is_flawless)
   if play.is_half_played() { play } else { none }
 }
@@ -25,6 +52,8 @@ pub type Progress {
   pub readonly lodgers_met: u32 = 0,
   rounds: List<Kept> = [],
   latest_move: Flat? = none,
+  // Whether some of a save couldn't be read, and the player is still being told so.
+  pub readonly has_loss: Bool = false,
 }
   // Nothing that has been won is ever taken away.
   claim every method { @lodgers_met >= old @lodgers_met }
@@ -38,6 +67,54 @@ pub type Progress {
 pub Progress is Json
 
 pub fn Progress.new() -> Progress { Progress {} }
+
+// Whether play could have made every part of it.
+pub fn Progress.is_sound(self) -> Bool {
+  claim result
+    == (@finishes.all(finish => fills_its_bar(finish)) and @rounds.all(kept => could_be_left(kept)))
+
+  @finishes.all(finish => finish.is_sound()) and @rounds.all(kept => kept.is_sound())
+}
+
+// What's left of a damaged save, given the parts of it that could be read.
+pub fn Progress.salvaged(
+  finishes: [Finish],
+  lodgers_met: u32,
+  rounds: [Kept],
+  latest_move: Flat?,
+) -> Progress {
+  // Each part stands or falls alone, whatever is wrong with the others.
+  claim result.finishes == finishes.filter(finish => fills_its_bar(finish))
+  claim every kept: Kept {
+    result.rounds.has(kept) == (rounds.has(kept) and could_be_left(kept))
+  }
+
+  claim result.lodgers_met == lodgers_met and result.latest_move == latest_move and result.has_loss
+
+  // So a floor that has a good finish is finished, and a flat that has a good round keeps one.
+  claim every floor: Floor {
+    is_finished(result, floor)
+      == finishes.any(finish => finish.floor == floor and fills_its_bar(finish))
+  }
+
+  claim every kept in rounds {
+    if could_be_left(kept) { result.kept_in(kept.flat) is not none }
+  }
+
+  Progress {
+    finishes: finishes.filter(finish => finish.is_sound()),
+    lodgers_met,
+    rounds: rounds.filter(kept => kept.is_sound()),
+    latest_move,
+    has_loss: true,
+  }
+}
+
+pub fn Progress.dismiss_loss(edit self) {
+  claim self == Progress { ..old self, has_loss: false }
+
+  @has_loss = false
+}
 
 fn Progress.finish_on(self, floor: Floor) -> Finish? {
   @finishes.last_where(finish => finish.floor == floor)

@@ -1,0 +1,102 @@
+const star = `{"floor":1,"knocks":[0,2,4],"has_star":true}`
+const finish = `{"floor":3,"knocks":[0,3,6,9],"has_star":false}`
+const count = `"lodgers_met":45,`
+const lodging = `{"flat":{"attic":0},"knocks":[0],"is_flawless":true}`
+const round = `{"flat":{"floor":4},"knocks":[12],"is_flawless":false}`
+const latest = `"latest_move":{"floor":4}`
+
+const save = `{"finishes":[`
+  + star
+  + ","
+  + finish
+  + "],"
+  + count
+  + `"rounds":[`
+  + lodging
+  + ","
+  + round
+  + "],"
+  + latest
+  + "}"
+
+// Every part whose own text is still there has to be read, however the rest has fared.
+fn expect_intact_parts(text: Str) {
+  progress = read_whole(text) else salvage(text)
+  if text.contains(star) { expect progress.has_star(1) }
+  if text.contains(finish) { expect progress.finished_round(3) is not none }
+  if text.contains(count) { expect progress.lodgers_met == 45 }
+  if text.contains(lodging) { expect progress.play_in(:attic(0)).round.knocks == [0] }
+  if text.contains(round) { expect progress.play_in(:floor(4)).round.knocks == [12] }
+  if text.contains(round) and text.contains(latest) { expect progress.opening() == :floor(4) }
+}
+
+test "no character that's lost, changed or added costs any part but its own" {
+  for at in 0..save.size {
+    for junk in ["", "x", "9", "\"", "\\", ",", ":", "[", "]", "\{", "}"] {
+      expect_intact_parts(save[..at] + junk + save[at + 1..])
+      expect_intact_parts(save[..at] + junk + save[at..])
+    }
+  }
+}
+
+test "a save that's cut short keeps the parts before the cut, and none is half read" {
+  for size in 0..save.size {
+    text = save[..size]
+    expect read_whole(text) is none
+    expect_intact_parts(text)
+    expect salvage(text).lodgers_met == if text.contains(count) { 45 } else { 0 }
+  }
+}
+
+test "a sound save is read whole, and salvage finds all of it, however it's spaced" {
+  text = each(save, json.pretty(save))
+  var salvaged = salvage(text)
+  expect salvaged.has_loss
+  salvaged.dismiss_loss()
+  expect read_whole(text) == salvaged and json.encode(salvaged).starts_with(save[..save.size - 1])
+}
+
+test "a part that play couldn't have made is damage, and counts as never saved" {
+  part = each(
+    // A clash, a knock after a dead end, a dead end with its star, and a beat that's off the bar.
+    `{"flat":{"floor":2},"knocks":[0,2],"is_flawless":false}`,
+    `{"flat":{"floor":2},"knocks":[0,6,1],"is_flawless":false}`,
+    `{"flat":{"floor":2},"knocks":[0,6],"is_flawless":true}`,
+    `{"flat":{"floor":2},"knocks":[12],"is_flawless":true}`,
+    // Rounds that aren't half-played, and one on no floor.
+    `{"flat":{"floor":1},"knocks":[0,2,4],"is_flawless":true}`,
+    `{"flat":{"floor":2},"knocks":[],"is_flawless":true}`,
+    `{"flat":{"floor":11},"knocks":[0],"is_flawless":true}`,
+    // A damaged copy doesn't hide a good one.
+    `{"flat":{"floor":4},"knocks":[0,0],"is_flawless":true}`,
+    `{"floor":1,"knocks":[0,2],"has_star":true}`,
+    `{"floor":2,"knocks":[0,2,4],"has_star":true}`,
+    `{"floor":0,"knocks":[0,2,4],"has_star":true}`,
+  )
+
+  neighbor = if part.contains("has_star") { finish } else { round }
+  text = save.replace(neighbor, neighbor + "," + part)
+  expect read_whole(text) is none and salvage(text) == salvage(save)
+}
+
+test "a list that's null, or whose name is damaged, isn't taken for an empty one" {
+  expect read_whole(`{"finishes":null,"lodgers_met":4}`) is none
+  expect read_whole(save.replace("finishes", "finishez")) is none
+}
+
+test "whatever play saves is read back whole" (rounds: List<(Flat, List<u8>)>) {
+  var progress = Progress()
+  for (flat, beats) in rounds {
+    var play = progress.play_in(flat)
+    for beat in beats {
+      // A hinted knock now and then lets some of the bars fill.
+      wanted = if beat % 2 == 0 { play.ask_for_hint() } else { none }
+      _ = play.knock(wanted else (Int(beat) % play.round.figure.beats))
+    }
+
+    progress.record(play)
+    progress.keep(play)
+  }
+
+  expect read_whole(json.encode(progress)) == progress
+}
