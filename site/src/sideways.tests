@@ -1,6 +1,6 @@
 // What's in view on a phone that's held sideways.
 import test_tabs { BoundingBox, BrowserTab, css, open_tab, wait }
-import ./playing { go_to, knock, said }
+import ./playing { follow_hints, go_to, knock, said }
 
 with test_tabs
 
@@ -39,4 +39,50 @@ test "a dead end's message and the buttons are on the screen with the bar" {
   expect said(tab).starts_with("Dead end")
   expect tab.count(css(".socket")) == 24 and tab.count(css(".controls > button")) == 4
   expect_in_view(tab, window, ".socket")
+}
+
+test "in every flat, all that play needs is in view, from the first knock to the way on" {
+  set_time_limit(180s)
+  (width, height) = each((844, 390), (740, 360), (932, 430), (667, 375), (640, 360))
+  (tab, window) = open_at(width, height)
+  tab.click("Still")
+  for flat in 1..=11 {
+    tab.click(css("nav button:nth-of-type({flat})"))
+    expect_in_view(tab, window, ".socket")
+    expect is_inside(tab.bounding_box(css(".score")), window)
+
+    // The bar keeps the width that it has in a taller window: 880 parts of 960, between the
+    // margins.
+    tiles = tab.bounding_boxes(css(".socket"))
+    step = tiles[1].x - tiles[0].x
+    expect step * F64(tiles.size) >= (F64(width) - 24.0) * 880.0 / 960.0 - 0.1
+    expect tiles[0].width >= 0.85 * step
+
+    // These bring a knock, a clash, a dead end on some floors, and a hint.
+    for key in ["enter", "enter", "right", "right", "right", "enter", "r", "h"] {
+      tab.press(key)
+      if key != "right" { expect_in_view(tab, window, ".socket") }
+    }
+
+    follow_hints(tab)
+    expect tab.count(css(".commentary button")) == 1
+    expect_in_view(tab, window, ".party .rose, .bead")
+  }
+
+  tab.press("n")
+  expect_in_view(tab, window, ".socket")
+  expect not tab.overflows_horizontally(css("html"))
+}
+
+test "a reload opens with it all in view, and a word of lost progress covers none of it" {
+  (width, height) = each((844, 390), (740, 360))
+  (tab, window) = open_at(width, height)
+  go_to(tab, 6)
+  knock(tab, [1, 4])
+  save = tab.stored(:local, "progress") else panic("nothing was saved")
+  tab.store(:local, "progress", save.replace("finishes", "oops"))
+  tab.reload()
+  expect said(tab).starts_with("Dead end")
+  expect_in_view(tab, window, ".socket, .loss")
+  expect not tab.bounding_box(css(".loss")).overlaps(tab.bounding_box(css(".slab")))
 }
