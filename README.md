@@ -26,6 +26,7 @@ Where the brief is silent, the page decides as follows.
 - A dead end is called as soon as there is one, and no more knocks are taken until you rewind.
 - Every floor is open from the start. Finishing one from a fresh start with no dead end and no hint earns its star. Hints, then Start over and a clean round, earn it too, since learning a figure is fair.
 - If the device asks for reduced motion, the pace starts at *Still*. There's no light then, and Space knocks where the broom is.
+- On a phone held sideways, the bar, the message and the buttons share the first screen, and so do the rose and the way on. The rooms are cropped and the party is scaled down, but the tiles keep their width. The title, *How to play* and the floors are below, and the line about the neighbor is left out.
 
 ## What's kept
 
@@ -97,6 +98,7 @@ And these are proved in lodgers.stet, seeds.stet and timing.stet.
 - That a flat opens as its latest move left it, with two tabs and in the attic too. Random play is compared with what each tab showed, in returning.tests.
 - That choosing the open flat keeps a half-played round, and that pressing a control doesn't scroll the page.
 - That the page shows what the rules work out: the tiles, letters, preview, puffs, arcs, dancers, roses, stars and messages, and the broom's label for screen readers.
+- That all that play needs is in view in every flat, at five sizes of a phone held sideways, from 640 by 360 to 932 by 430.
 - That the eight answers' colors differ. The test reads them from style.css.
 - The pointer and touch, that the browser's frames drive the light, and that a knock in time falls on the lit beat. Every floor is played in time at the lively pace, with 200 ms to react.
 - Saving, reloading, two tabs at once, and storage that's full.

@@ -65,3 +65,25 @@ main {
 
   main { gap: 10px }
 }
+
+/* On a phone held sideways, play has the first screen to itself, and the stage gives way to fit. */
+@media (max-width: 940px) and (max-height: 500px) and (orientation: landscape) {
+  .page {
+    grid-template-areas: "main" "title" "building";
+    padding-top: 0;
+  }
+
+  main {
+    display: flex;
+    flex-direction: column;
+    gap: 5px;
+    max-height: 100dvh;
+    padding-block: 4px 6px;
+  }
+
+  .scene {
+    display: flex;
+    flex-direction: column;
+    min-height: 0;
+  }
+}

@@ -58,3 +58,30 @@ figure {
   figure { gap: 0 }
   p, figcaption { font-size: 0.85rem }
 }
+
+/* A phone held sideways. */
+@media (max-width: 940px) and (max-height: 500px) and (orientation: landscape) {
+  header, figure {
+    display: flex;
+    flex-wrap: nowrap;
+    gap: 12px;
+    align-items: center;
+  }
+
+  hgroup { flex: none }
+  h2 { font-size: 1.2rem }
+  h2, figcaption { white-space: nowrap }
+  figure, .score { min-width: 0 }
+  figcaption { font-size: 0.8rem }
+  p { display: none }
+
+  .score span {
+    flex-basis: 10px;
+    width: 10px;
+    min-width: 0;
+  }
+}
+
+@media (max-width: 700px) and (max-height: 500px) and (orientation: landscape) {
+  figcaption { display: none }
+}

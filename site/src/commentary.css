@@ -32,3 +32,14 @@ button {
 
   p { font-size: 0.95rem }
 }
+
+/* A phone held sideways. */
+@media (max-width: 940px) and (max-height: 500px) and (orientation: landscape) {
+  .commentary {
+    flex: none;
+    min-height: 44px;
+    padding: 0 0 0 12px;
+  }
+
+  p { font-size: 0.95rem }
+}

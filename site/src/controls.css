@@ -36,3 +36,14 @@ kbd {
 
   .segmented { margin-inline: auto }
 }
+
+/* A phone held sideways. */
+@media (max-width: 940px) and (max-height: 500px) and (orientation: landscape) {
+  .controls > .primary {
+    flex-basis: auto;
+    min-width: 0;
+    min-height: 44px;
+  }
+
+  .controls > button { flex: 1 0 auto }
+}

@@ -8,15 +8,21 @@ pub const ground_y = 462.0
 
 pub data Point { x: F64, y: F64 }
 
-// A phone gets a narrower drawing, so that the people in it don't shrink to nothing.
-pub data Layout { is_narrow: Bool, beats: Size }
+// A phone gets a narrower drawing, so that the people in it don't shrink to nothing. A drawing
+// that's to be scaled down is wider, so that it still reaches across the stage.
+pub data Layout { is_narrow: Bool, beats: Size, is_short: Bool = false, scale: F64 = 1.0 }
+
+// How much of the drawing's height shows. A phone held sideways has the part around the bar.
+pub fn Layout.share(self) -> F64 {
+  if @is_short { 0.6 } else { 1.0 }
+}
 
 pub fn Layout.width(self) -> F64 {
-  if @is_narrow { 480.0 } else { 960.0 }
+  (if @is_narrow { 480.0 } else { 960.0 }) / @scale
 }
 
 pub fn Layout.margin(self) -> F64 {
-  if @is_narrow { 20.0 } else { 40.0 }
+  (if @is_narrow { 20.0 } else { 40.0 }) / @scale
 }
 
 pub fn Layout.bar_width(self) -> F64 { @width() - 2.0 * @margin() }

@@ -19,12 +19,13 @@ pub view Roof(layout: Layout) {
     for star in 1..60 {
       <circle
         class="star"
-        cx={star * star * 37 % 953}
+        cx={F64(star * star * 37 % 953) / layout.scale}
         cy={star * 89 % 290}
         r={0.7 + 0.3 * F64(star % 4)}
       />
     }
-    for tower in 0..16 {
+    for tower in 0..27 {
+      if F64(tower * 61) >= @width { continue }
       <Tower x={tower * 61} height={45 + tower * tower * 29 % 83}/>
     }
     <rect class="parapet" y={deck_y - 14.0} width={@width} height="14"/>

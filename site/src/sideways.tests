@@ -1,6 +1,6 @@
 // What's in view on a phone that's held sideways.
 import test_tabs { BoundingBox, BrowserTab, css, open_tab, wait }
-import ./playing { follow_hints, go_to, knock, said }
+import ./playing { beats_with, follow_hints, go_to, knock, said }
 
 with test_tabs
 
@@ -49,7 +49,8 @@ test "in every flat, all that play needs is in view, from the first knock to the
   for flat in 1..=11 {
     tab.click(css("nav button:nth-of-type({flat})"))
     expect_in_view(tab, window, ".socket")
-    expect is_inside(tab.bounding_box(css(".score")), window)
+    score = tab.bounding_box(css(".score"))
+    expect is_inside(score, window) and not score.overlaps(tab.bounding_box(css("h2 small")))
 
     // The bar keeps the width that it has in a taller window: 880 parts of 960, between the
     // margins.
@@ -66,7 +67,7 @@ test "in every flat, all that play needs is in view, from the first knock to the
 
     follow_hints(tab)
     expect tab.count(css(".commentary button")) == 1
-    expect_in_view(tab, window, ".party .rose, .bead")
+    expect_in_view(tab, window, ".party .petal, .party .disc, .bead")
   }
 
   tab.press("n")
@@ -85,4 +86,18 @@ test "a reload opens with it all in view, and a word of lost progress covers non
   expect said(tab).starts_with("Dead end")
   expect_in_view(tab, window, ".socket, .loss")
   expect not tab.bounding_box(css(".loss")).overlaps(tab.bounding_box(css(".slab")))
+}
+
+test "choosing a flat brings it all back from part way down the page, and a finger finds its beat" {
+  (width, height) = each((844, 390), (740, 360))
+  (tab, window) = open_at(width, height)
+  tab.scroll_by(css(".stage"), 0.0, each(90.0, 200.0))
+  wait(300ms)
+  expect tab.bounding_box(css(".stage")).y < 0.0
+  tab.tap("Attic")
+  expect_in_view(tab, window, ".socket")
+  (stage, tile) = (tab.bounding_box(css(".stage")), tab.bounding_box(css(".tile[data-beat='30']")))
+  tab.finger_down(css(".stage"), tile.x + tile.width / 2.0 - stage.x, tile.y - stage.y)
+  tab.finger_up()
+  expect beats_with(tab, ".puff#") == [2, 11, 15, 30]
 }

@@ -32,3 +32,15 @@ svg {
 
   .stage:focus-visible { outline-offset: 0 }
 }
+
+/* On a phone held sideways, a stage that's short of room loses its top and bottom, and never width. */
+@media (max-width: 940px) and (max-height: 500px) and (orientation: landscape) {
+  .stage {
+    display: flex;
+    flex-direction: column;
+    justify-content: center;
+  }
+
+  .stage:focus-visible { outline-offset: 0 }
+  svg { flex: none }
+}

@@ -3,7 +3,7 @@ import browser
 import widgets/list_keys
 import ./bar { Bar }
 import ./game
-import ./layout { Layout, stage_height }
+import ./layout { Layout, bar_y, stage_height }
 import ./party { Party }
 import ./plaster { Plaster }
 import ./rooms { Downstairs, Upstairs }
@@ -14,13 +14,16 @@ import ./words
 
 const stage_id = "stage"
 const narrow_window = "(max-width: 640px)"
+const sideways_window = "(max-width: 940px) and (max-height: 500px) and (orientation: landscape)"
 
 var is_narrow = Window.matches_media(narrow_window)
+var is_sideways = Window.matches_media(sideways_window)
 
 task follow_window {
   loop {
     await Window.wait_for(["resize"])
     @is_narrow = Window.matches_media(narrow_window)
+    @is_sideways = Window.matches_media(sideways_window)
   }
 }
 
@@ -46,7 +49,16 @@ pub fn focus_stage_in_place() {
 }
 
 pub view Stage() {
-  live layout = Layout { is_narrow: @is_narrow, beats: game.beats }
+  live layout = Layout {
+    is_narrow: @is_narrow and not @is_sideways,
+    beats: game.beats,
+    is_short: @is_sideways,
+  }
+
+  // On a short stage the rooms are cropped, so that the tiles keep their size. The party is scaled
+  // down instead, so that the whole rose shows.
+  live share = @layout.share()
+  live top = bar_y * (1.0 - @share)
 
   // A knock waits for the release, so that a finger can slide to its beat, or off to think again.
   var pressed_by: Int? = none
@@ -85,9 +97,13 @@ pub view Stage() {
     on.pointercancel={@pressed_by = none}
     on.keydown={press_key(event)}
   >
-    <svg viewBox="0 0 {@layout.width()} {stage_height}" aria-hidden="true">
+    <svg viewBox="0 {@top} {@layout.width()} {@share * stage_height}" aria-hidden="true">
       if game.status != :complete or not @is_covered { <Indoors layout={@layout}/> }
-      if game.status == :complete { <Party layout={@layout}/> }
+      if game.status == :complete {
+        <g transform="translate(0 {@top}) scale({@share})">
+          <Party layout={Layout { ..@layout, scale: @share }}/>
+        </g>
+      }
     </svg>
   </div>
 }

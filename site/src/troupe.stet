@@ -5,7 +5,7 @@ import ./game
 import ./layout { Layout, floor_y }
 import ./tempo
 
-const highest_leap = 70.0
+fn highest_leap(layout: Layout) -> F64 { 70.0 * layout.share() }
 
 pub view Troupe(layout: Layout) {
   <g>
@@ -27,19 +27,19 @@ pub view Troupe(layout: Layout) {
 // The arcs from tap to tap. They're drawn a second time one lap earlier, and the <svg> around them
 // cuts both off at the ends of the bar, so that an answer wraps around.
 view Trail(layout: Layout, knock: Int, ...g) {
-  arcs = arcs_between(game.round.figure.taps, layout.step())
+  arcs = arcs_between(game.round.figure.taps, layout)
   start = layout.middle_of(knock) - layout.margin()
   <g ...>
     <path class="trail" d="M{start} {floor_y}{arcs}M{start - layout.bar_width()} {floor_y}{arcs}"/>
   </g>
 }
 
-fn arcs_between(taps: [Size], step: F64) -> Text {
+fn arcs_between(taps: [Size], layout: Layout) -> Text {
   var arcs = ""
   for at in 1..taps.size {
     crossed = F64(taps[at] - taps[at - 1])
-    width = crossed * step
-    arcs.add("q{width / 2.0} {-2.0 * highest_leap * leap_height(crossed)} {width} 0")
+    width = crossed * layout.step()
+    arcs.add("q{width / 2.0} {-2.0 * highest_leap(layout) * leap_height(crossed)} {width} 0")
   }
 
   arcs
@@ -67,11 +67,13 @@ view Answer(layout: Layout, voice: Size, knock: Int) {
   <g
     class="answer voice-{voice}"
     opacity={min(2.0 * @from_end, 1.0)}
-    transform="translate({layout.x_at(@step.position)} {floor_y - highest_leap * @step.height}) scale({size_for(layout)})"
+    transform="translate({layout.x_at(@step.position)} {floor_y - highest_leap(layout) * @step.height}) scale({size_for(layout)})"
   >
     <Dancer look={game.neighbor.look} pose={@step.pose}/>
   </g>
 }
 
-// The dancers are smaller on a crowded bar.
-fn size_for(layout: Layout) -> F64 { (0.55 + layout.step() / 110.0).clamp(0.68, 1.15) }
+// The dancers are smaller on a crowded bar, and on a short stage.
+fn size_for(layout: Layout) -> F64 {
+  if layout.is_short { 0.68 } else { (0.55 + layout.step() / 110.0).clamp(0.68, 1.15) }
+}
