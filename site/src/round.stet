@@ -64,7 +64,6 @@ pub fn Round.replayed(self, knocks: [Int]) -> Round? {
     } by {
       prove knocks == knocks[..made] + [beat] + knocks[made + 1..]
       prove if @figure.has_beat(beat) { @figure.lands(beat, beat) }
-      prove landings(@figure, knocks, beat) >= landings(@figure, knocks[..made] + [beat], beat)
     }
 
     if not @figure.has_beat(beat) or round.knock(beat) != :answered { return none }
