@@ -34,7 +34,7 @@ The browser keeps each floor's latest rose, the stars, the number of lodgers met
 
 - A round is half-played if its bar isn't full, and it has a knock or has lost its star. It comes back after a visit elsewhere or a reload, with its knocks in order, any dead end, and its star within reach or lost. The broom is at the last knock. A hint's or a clash's message doesn't come back.
 - So leaving a half-played round isn't a fresh start, and Start over is. A floor that was left with its bar full opens empty and fresh.
-- The attic keeps one round, with its lodger, and opens on it, by its own button or by the way on. Otherwise it opens on the first lodger who hasn't been met.
+- The attic keeps one round, with its lodger, and opens on it, by its own button or by the way on. Otherwise it opens on the first lodger who hasn't been met. From a lodger's full bar, both always lead to another lodger.
 - A move is an answered knock, a hint, or a Take back or Start over that changes the round. Choosing a flat isn't one, and nor is a refused knock.
 - A reload opens the flat of the latest move, if that round is half-played. Otherwise it opens the lowest unfinished floor, or the attic if there's none.
 - With two tabs, neither changes the bar that the other is showing. In one flat, the round with the latest move is the one kept. Choosing the floor that's already open changes nothing, and nor does choosing the attic from a half-played round there.
@@ -74,7 +74,7 @@ These are proved for any progress that can be read from storage, however wrong i
 - **A floor has a rose exactly when its saved knocks fill that floor's bar,** and the rose is made of those knocks. It has a star only if it has a rose.
 - **Recording a round gives a star exactly when it's flawless and its bar is full,** and only to that floor. It leaves the other floors' roses alone.
 - **Recording never takes away a star or a finished floor, or lowers the count of lodgers met.** Filling a lodger's bar brings the count up to that lodger's number, as far as 4,294,967,295.
-- **A half-played round that's kept comes back with the same knocks, and the same chance of a star.** It's where the page opens next, and in the attic, it's where the attic opens. Keeping it changes no other flat's round, and no finish.
+- **A half-played round that's kept comes back with the same knocks, and the same chance of a star.** It's where the page opens next, and in the attic, it's where the attic opens. Keeping it changes no finish, and every other flat still opens as it would have.
 - **Leaving never wins back a lost star,** unless the bar was full. A flat opens fresh if its latest round wasn't half-played.
 - **A saved round is picked up only if play could have made it,** so all the rules above hold for it too: no two of its answers land together, and its dead end is called just when there is one.
 - **Of the parts that are found in a damaged save, every good one is kept and every bad one is dropped,** whatever is wrong with the others. Finding them in the text is only tested.
@@ -89,7 +89,7 @@ And these are proved in lodgers.stet, seeds.stet and timing.stet.
 
 - They're about the rules, and not about the handlers that call them or the views that draw them. The compiler does check that only `save_move`, in game.stet, writes to storage. That it adds to what's there, and wipes nothing, is only tested.
 - They take it that the calls in a claim return, and that the search doesn't run out of stack. It goes one call deeper for each knock.
-- Storage is trusted about a star that's saved beside knocks that fill the bar, and about the count of lodgers. Someone who edits it can give themselves either.
+- Storage is trusted about a star that's saved beside knocks that fill the bar, about whether a kept round has had a hint or an earlier dead end, and about the count of lodgers. Someone who edits it can give themselves a star or a lodger. A kept round that's damaged counts as never saved, so its star is within reach again.
 - They don't say that the browser keeps what's saved. See the limits under *What's kept*.
 
 ## What's only tested

@@ -4,8 +4,8 @@ import ./flats { Flat }
 import ./progress { Progress }
 import ./saves { read_whole, salvage }
 
-// Both slots read the same text. The first writes it, and takes any damage to make all of it
-// unreadable, since a slot sets such text aside before writing over it.
+// Both slots read the same text, and only the first writes it. It refuses a save with any damage,
+// because a slot sets aside what it can't read before writing over it. The second has what's left.
 live saved = storage.slot("progress", Progress(), from_text: read_whole)
 live salvaged = storage.slot("progress", Progress(), from_text: text => some(salvage(text)))
 live is_damaged = @saved.is_unreadable and @saved.found is none

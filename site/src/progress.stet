@@ -232,9 +232,13 @@ pub fn Progress.keep(edit self, play: Play) {
     play.is_flawless or fills(play.round.figure, play.round.knocks)
   }
 
-  // Every other flat keeps its own round, and nothing else is touched.
+  // Every other flat keeps its own round and still opens on it, and nothing else is touched.
   claim every other: Flat {
     is_same_flat(other, play.flat) or @kept_in(other) == old @kept_in(other)
+  }
+
+  claim every other: Flat {
+    is_same_flat(other, play.flat) or @play_in(other) == old @play_in(other)
   }
 
   claim @finishes == old @finishes and @lodgers_met == old @lodgers_met
