@@ -2,7 +2,7 @@
 
 A silent rhythm game. Each knock on the ceiling sets off the upstairs dancer's signature figure, which loops for good as puffs of plaster along a bar. Add knocks until the copies interlock and fill every beat once. The bar then curls into a ceiling rose, and the whole building dances on the roof.
 
-There are ten floors, with longer and gappier figures as you climb, and an attic with an endless supply of made-up ones.
+There are ten floors, with longer and gappier figures as you climb, an attic with an endless supply of made-up ones, and a studio in which to make up your own and send it to a friend.
 
     stet run --watch    # serves it at http://127.0.0.1:8080
     stet test           # runs the tests, some of them in Chromium
@@ -14,6 +14,7 @@ It's written in Stet, and draws with HTML and SVG. Stet's pages are experimental
 ## How to play
 
 - **Knock on a beat:** click it, or slide a finger to it and let go, or use ← → and Enter. Dashes show where the answer would land, and a cross where it would clash.
+- **On an upright phone,** two buttons step the broom left and right, and *Knock here* knocks where it is, at any pace.
 - **Or knock in time:** press Space or *Knock now* as the light passes. The beat that counts is the one that's lit as the press begins.
 - **Z** takes back the last knock, **R** starts over, **H** gives a hint, **P** stops or starts the light, and **N** goes on once the bar is full. Holding one of these down does no more than pressing it, and the light starts again at the pace that it had.
 
@@ -28,23 +29,43 @@ Where the brief is silent, the page decides as follows.
 - If the device asks for reduced motion, the pace starts at *Still*. There's no light then, and Space knocks where the broom is.
 - On a phone held sideways, the bar, the message and the buttons share the first screen, and so do the rose and the way on. The rooms are cropped and the party is scaled down, but the tiles keep their width. The title, *How to play* and the floors are below, and the line about the neighbor is left out.
 
+## The studio, guests and links
+
+The studio is below floor 1. Its draft is a bar of 4 to 36 beats, with a tap on beat 1 and any others that you switch on. It starts as 12 beats with one tap. Shortening the bar drops the taps beyond it, and the slider does so only when it's let go.
+
+- The studio says the first of these that applies: there's only one tap, the taps can't share the beats evenly, it wouldn't take 2 to 8 knocks, no knocks can fill the bar, or the figure fills it. Only the last offers Play, and it never shows which knocks.
+- If no knocks can fill the bar, it offers to move one tap other than the first to an empty beat: the earliest tap that mends the figure, to the earliest beat. Otherwise it says that moving one won't.
+- Play brings in a guest. The same bar and taps are always the same guest, with the same name and looks, though two guests may share a name. Editing the draft never changes one.
+- A guest plays as a floor does, with its own rose, star and half-played round. It counts as neither a floor nor a lodger, even with a floor's figure, and its way on leads to the studio.
+- The studio lists every guest, newest first. Playing a listed figure leaves the order alone.
+- Remove asks first, and then forgets that guest's rose, star and round. Another tab that's playing it plays on, and its next move lists the guest again, as the newest.
+- Going to the studio is leaving the flat, and the game's keys do nothing there.
+
+With a guest, *Copy link* copies the page's address, ending like `?bar=18&taps=1,5,9`, or shows it if copying is refused. It holds the figure alone.
+
+- Opening a link lists its guest, if new, and opens it with whatever this browser has kept for it. It leaves the draft alone.
+- A link acts once, and is then taken out of the address. Opening it isn't a move, so a reload before the first knock or hint opens elsewhere, and the guest waits in the studio.
+- The bar and the taps are written in digits, and the taps rise from 1 and stay inside the bar. Other parts of an address are ignored, and so is a second `bar` or `taps`.
+- If a link lacks one part, breaks that form, or has a figure that the studio would refuse, nothing saved changes. The page opens as usual, and says "That link's figure can't be played." until a knock is answered or you go elsewhere.
+
 ## What's kept
 
-The browser keeps each floor's latest rose, the stars, the number of lodgers met, and each flat's half-played round.
+The browser keeps the latest rose and the star of each floor and guest, the number of lodgers met, the list of guests, the draft, and each flat's half-played round. Here each guest counts as a flat.
 
-- A round is half-played if its bar isn't full, and it has a knock or has lost its star. It comes back after a visit elsewhere or a reload, with its knocks in order, any dead end, and its star within reach or lost. The broom is at the last knock. A hint's or a clash's message doesn't come back.
+- A round is half-played if its bar isn't full, and it has a knock or has lost its star. It comes back after a visit elsewhere or a reload, with its knocks in order, any dead end, and its star within reach or lost. The broom is at the last knock. A hint's or a clash's message doesn't come back. The building and the studio's list mark each flat that keeps one.
 - So leaving a half-played round isn't a fresh start, and Start over is. A floor that was left with its bar full opens empty and fresh.
 - The attic keeps one round, with its lodger, and opens on it, by its own button or by the way on. Otherwise it opens on the first lodger who hasn't been met. From a lodger's full bar, both always lead to another lodger.
-- A move is an answered knock, a hint, or a Take back or Start over that changes the round. Choosing a flat isn't one, and nor is a refused knock.
+- A move is an answered knock, a hint, or a Take back or Start over that changes the round. Choosing a flat isn't one, and nor is a refused knock, editing the draft, Play or Remove.
 - A reload opens the flat of the latest move, if that round is half-played. Otherwise it opens the lowest unfinished floor, or the attic if there's none.
-- With two tabs, neither changes the bar that the other is showing. In one flat, the round with the latest move is the one kept. Choosing the floor that's already open changes nothing, and nor does choosing the attic from a half-played round there.
+- With two tabs, neither changes the bar that the other is showing. In one flat, the round with the latest move is the one kept. Choosing the floor that's already open changes nothing, and nor does choosing the attic from a half-played round there. The tabs share one draft.
 
 A save can be damaged, and then as little is lost as can be.
 
-- Each floor's finish, each kept round and the count of lodgers stand or fall alone, even if the save is cut short or is no longer JSON. A damaged one counts as never saved, and if none can be read, the game starts afresh.
-- A finish that doesn't fill its bar is damaged. So is a kept round that play couldn't have left half-played, such as one with a clash, or with a dead end and its star. A name that the game doesn't know is reported as damage too.
+- Each finish, each kept round, each guest, the draft and the count of lodgers stand or fall alone, even if the save is cut short or is no longer JSON. A damaged one counts as never saved, and if none can be read, the game starts afresh.
+- A finish that doesn't fill its bar is damaged. So is a kept round that play couldn't have left half-played, such as one with a clash, or with a dead end and its star. So is a guest whose figure the studio would refuse. A name that the game doesn't know is reported as damage too.
+- A guest whose place in the list is damaged is listed again, as the newest, if its finish or its round is good.
 - The page then says "Some saved progress couldn't be read." That line stays, through reloads too, until a knock is answered in any tab. It doesn't come back for the same damage.
-- The next move copies the damaged text to the key `progress.unread`, and only then writes over it.
+- The next save copies the damaged text to the key `progress.unread`, and only then writes over it.
 
 There are two limits. A browser that's killed, or two tabs that save in the same instant, may lose the latest save. And while storage is full or refused, the page says so, and moves are kept only until a reload.
 
