@@ -27,22 +27,17 @@ main {
   grid-area: main;
   display: grid;
   gap: 14px;
-  align-content: center;
+  align-content: start;
   padding-bottom: 20px;
 }
 
+.flat { align-content: center }
 .scene { position: relative }
 
 /* It lies over the scenery, so that nothing moves under the player's finger when it goes. */
-.loss {
+.over {
   position: absolute;
   inset: 8px 8px auto;
-  width: fit-content;
-  margin: 0 auto;
-  padding: 4px 14px;
-  border-radius: var(--radius);
-  background: var(--cream);
-  color: var(--ink);
   pointer-events: none;
 }
 
@@ -73,7 +68,7 @@ main {
     padding-top: 0;
   }
 
-  main {
+  .flat {
     display: flex;
     flex-direction: column;
     gap: 5px;

@@ -7,10 +7,12 @@ import ./commentary { Commentary }
 import ./controls { Controls }
 import ./game
 import ./help { Help }
-import ./stage { Stage, focus_stage }
+import ./notices { Notices }
+import ./stage { Stage }
+import ./studio { Studio, focus_place }
 
-// Only save_move writes to storage. What it writes is only tested.
-claim never uses Storage.set except [game.save_move]
+// Only save writes to storage. What it writes is only tested.
+claim never uses Storage.set except [game.save]
 
 view Page() {
   var listener = shortcuts.Listener()
@@ -18,6 +20,7 @@ view Page() {
 
   // The stage's keys go on working after a click on the background has taken the focus from it.
   fn press_key(event: KeyEvent) {
+    if game.is_in_studio { return }
     if event.target_is_self { stage.press_key(event) }
     command = @listener.press(event, controls.commands) else return
 
@@ -27,7 +30,7 @@ view Page() {
 
   fn close_help() {
     @shows_help = false
-    focus_stage()
+    focus_place()
   }
 
   <div class="page dark" on.keydown={press_key(event)}>
@@ -37,17 +40,16 @@ view Page() {
         <Icon name={icons.circle_question_mark}/>"How to play"
       </button>
     </header>
-    <main>
-      <Billing/>
-      <div class="scene">
-        <Stage/>
-        if game.progress.has_loss {
-          <p class="loss" role="alert">"Some saved progress couldn't be read."</p>
-        }
-      </div>
-      <Commentary/>
-      <Controls/>
-    </main>
+    if game.is_in_studio {
+      <main><Studio/></main>
+    } else {
+      <main class="flat">
+        <Billing/>
+        <div class="scene"><Stage/><Notices class="over"/></div>
+        <Commentary/>
+        <Controls/>
+      </main>
+    }
     <Building/>
     if @shows_help { <Help on.close={close_help()}/> }
   </div>

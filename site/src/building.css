@@ -48,7 +48,7 @@ small {
 
 button:hover { background-color: #633a59 }
 button[aria-current=true] { background-color: #874563 }
-.storey[aria-current=true] { box-shadow: inset 4px 0 var(--gold) }
+:is(.storey, .street)[aria-current=true] { box-shadow: inset 4px 0 var(--gold) }
 .name { flex: 1 }
 .star { color: var(--gold) }
 
@@ -85,14 +85,20 @@ button[aria-current=true] { background-color: #874563 }
   width: 38px;
 }
 
-/* The ground floor, with its awning and front door. */
+/* The studio is on the ground floor, behind an awning and a front door. */
 .street {
   flex: none;
-  height: 40px;
+  display: grid;
+  place-content: center start;
+  gap: 0;
+  width: auto;
+  height: 46px;
   margin-inline: 6px;
+  padding: 0 0 0 53px;
+  text-align: start;
   background:
-    repeating-linear-gradient(90deg, #c9566b 0 10px, var(--cream) 10px 20px) 50% 4px / 70px 10px no-repeat,
-    linear-gradient(90deg, #e89b3f 47%, #2a1729 47% 53%, #e89b3f 53%) 50% 100% / 36px 26px no-repeat,
+    repeating-linear-gradient(90deg, #c9566b 0 6px, var(--cream) 6px 12px) 6px 6px / 42px 10px no-repeat,
+    linear-gradient(90deg, #e89b3f 47%, #2a1729 47% 53%, #e89b3f 53%) 13px 100% / 28px 30px no-repeat,
     #3a2237;
 }
 

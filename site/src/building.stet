@@ -5,20 +5,35 @@ import ./game
 import ./looks { Look }
 import ./neighbors { Floor, floors, living_on }
 import ./rose { Rose }
-import ./stage { focus_stage }
+import ./studio { focus_place }
 import ./tempo
 
 pub view Building() {
   <nav aria-label="Floors">
     <Attic/>
     for floor in floors().reversed() { <Storey floor={floor}/> }
-    <div class="street"></div>
+    <StudioDoor/>
   </nav>
 }
 
 fn enter(flat: Flat) {
   game.visit(flat)
-  focus_stage()
+  focus_place()
+}
+
+view StudioDoor() {
+  <button
+    class="plain street"
+    aria-label="Studio"
+    aria-current={game.is_in_studio}
+    on.click={
+      game.enter_studio()
+      focus_place()
+    }
+  >
+    "Studio"
+    <small>"make up a figure"</small>
+  </button>
 }
 
 view Attic() {
@@ -27,7 +42,7 @@ view Attic() {
   <button
     class="plain attic"
     aria-label="Attic"
-    aria-current={game.flat is :attic(_)}
+    aria-current={game.flat is :attic(_) and not game.is_in_studio}
     on.click={enter(game.attic)}
   >
     "Attic"
@@ -54,7 +69,7 @@ view Storey(floor: Floor) {
     class.finished={@finished is not none}
     data-floor={floor}
     aria-label="Floor {floor}, {@neighbor.name}{@standing}"
-    aria-current={game.flat == :floor(floor)}
+    aria-current={game.is_at(:floor(floor))}
     on.click={enter(:floor(floor))}
   >
     <Casement look={@neighbor.look} floor={floor}/>
@@ -73,6 +88,7 @@ view Storey(floor: Floor) {
 view Casement(look: Look, floor: Floor) {
   // During the party, each floor takes one of the answers, and its window keeps time with it.
   live is_tapping = game.status == :complete
+    and not game.is_in_studio
     and tempo.is_moving
     and game.round.tapper(tempo.lit_beat) == floor % game.round.knocks.size
 

@@ -1,12 +1,16 @@
 // A tap figure on its looping bar, and what it means to fill that bar with shifted copies.
+import json { Json }
 
 // The taps are counted in beats from the knock that sets the figure off.
 pub type Figure { pub readonly beats: Size, pub readonly taps: List<Size> }
   claim @taps.size > 0 and @taps[0] == 0
   claim every tap in @taps { tap < @beats }
+  // allow(slow-guard): only this browser's own save is read, and the studio saves 36 taps at most.
   claim every later in 0..@taps.size {
     every earlier in 0..later { @taps[earlier] < @taps[later] }
   }
+
+pub Figure is Json
 
 // Returns none unless the taps begin at 0, rise, and stay inside the bar.
 pub fn Figure.of(beats: Size, take taps: List<Size>) -> Figure? {

@@ -1,5 +1,6 @@
 // The game that's being played, and the moves that change it. Their rules are in play.stet.
 import storage
+import ./drafts { Draft }
 import ./flats { Flat }
 import ./progress { Progress }
 import ./saves { read_whole, salvage }
@@ -10,6 +11,9 @@ live saved = storage.slot("progress", Progress(), from_text: read_whole)
 live salvaged = storage.slot("progress", Progress(), from_text: text => some(salvage(text)))
 live is_damaged = @saved.is_unreadable and @saved.found is none
 pub live progress = if @is_damaged { @salvaged.value } else { @saved.value }
+
+// The round that was left for the studio isn't shown, and takes no moves.
+pub var is_in_studio = false
 
 var current = @progress.play_in(@progress.opening())
 pub live flat = @current.flat
@@ -31,15 +35,25 @@ pub live is_previewing = @status == :open and not @round.knocks.has(@aim)
 
 // Where choosing the attic leads. A half-played round there stays, whatever another tab has saved.
 pub live attic: Flat = match @flat {
+  _ if @is_in_studio => @progress.attic()
   :attic(_) if @current.is_half_played() => @flat
   :attic(_) if @status == :complete => @next_flat
   else => @progress.attic()
 }
 
+pub fn is_at(place: Flat) -> Bool { not @is_in_studio and @flat == place }
+
 pub fn visit(chosen: Flat) {
   play = @progress.play_in(chosen)
-  if chosen != @flat { @aim = play.round.knocks.last() else 0 }
-  @current.visit(play)
+  if not is_at(chosen) { @aim = play.round.knocks.last() else 0 }
+  if @is_in_studio { @current = play } else { @current.visit(play) }
+  @is_in_studio = false
+}
+
+pub fn enter_studio() { @is_in_studio = true }
+
+pub fn set_draft(draft: Draft) {
+  if draft != @progress.draft { save(it => it.set_draft(draft)) }
 }
 
 pub fn move_on() {
@@ -75,16 +89,20 @@ pub fn ask_for_hint() {
 // This replaces the flat's kept round, which may be another tab's. So it isn't called for a press
 // that's refused, or that has nothing to do.
 fn save_move(dismisses_loss: Bool = false) {
+  played = @current
+  save(it => {
+    it.record(played)
+    it.keep(played)
+    if dismisses_loss { it.dismiss_loss() }
+  })
+}
+
+fn save(make_change: pure fn(edit Progress)) {
   @saved.read_again()
   if @is_damaged {
     @salvaged.read_again()
     @saved.set(@salvaged.value)
   }
 
-  played = @current
-  @saved.change(it => {
-    it.record(played)
-    it.keep(played)
-    if dismisses_loss { it.dismiss_loss() }
-  })
+  @saved.change(make_change)
 }

@@ -55,3 +55,26 @@ pub fn follow_hints(tab: BrowserTab) {
 pub fn tells_of_loss(tab: BrowserTab) -> Bool {
   tab.is_visible("Some saved progress couldn't be read.")
 }
+
+// The studio's draft, with an x for each tap.
+pub fn draft_shown(tab: BrowserTab) -> Text {
+  taps = tab.texts(css(".beats [aria-pressed=true]"))
+  tab.texts(css(".beats button")).map(beat => if taps.has(beat) { "x" } else { "." }).join("")
+}
+
+pub fn verdict(tab: BrowserTab) -> Text { tab.texts(css(".verdict p")).join("") }
+
+pub fn set_bar(tab: BrowserTab, beats: Int) { tab.type("Beats in the bar", "{beats}") }
+
+pub fn switch_taps(tab: BrowserTab, beats: [Int]) {
+  for beat in beats { tab.click("Beat {beat}") }
+}
+
+// Goes to the studio, and makes this the draft.
+pub fn make_up(tab: BrowserTab, beats: Int, taps: [Int]) {
+  tab.click("Studio")
+  set_bar(tab, beats)
+  for at, mark in draft_shown(tab).bytes {
+    if (mark == 'x') != taps.has(at + 1) { switch_taps(tab, [at + 1]) }
+  }
+}

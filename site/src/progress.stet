@@ -1,5 +1,6 @@
 // What the player has done so far, which is kept in the browser.
 import json { Json }
+import ./drafts { Draft, first_draft }
 import ./figure { fills }
 import ./flats { Flat, is_same_flat, neighbor_in }
 import ./neighbors { Floor, floors, living_on }
@@ -54,6 +55,7 @@ pub type Progress {
   latest_move: Flat? = none,
   // Whether some of a save couldn't be read, and the player is still being told so.
   pub readonly has_loss: Bool = false,
+  pub readonly draft: Draft = first_draft,
 }
   // Nothing that has been won is ever taken away.
   claim every method { @lodgers_met >= old @lodgers_met }
@@ -82,6 +84,7 @@ pub fn Progress.salvaged(
   lodgers_met: u32,
   rounds: [Kept],
   latest_move: Flat?,
+  draft: Draft,
 ) -> Progress {
   // Each part stands or falls alone, whatever is wrong with the others.
   claim result.finishes == finishes.filter(finish => fills_its_bar(finish))
@@ -90,6 +93,7 @@ pub fn Progress.salvaged(
   }
 
   claim result.lodgers_met == lodgers_met and result.latest_move == latest_move and result.has_loss
+  claim result.draft == draft
 
   // So a floor that has a good finish is finished, and a flat that has a good round keeps one.
   claim every floor: Floor {
@@ -107,6 +111,7 @@ pub fn Progress.salvaged(
     rounds: rounds.filter(kept => kept.is_sound()),
     latest_move,
     has_loss: true,
+    draft,
   }
 }
 
@@ -114,6 +119,13 @@ pub fn Progress.dismiss_loss(edit self) {
   claim self == Progress { ..old self, has_loss: false }
 
   @has_loss = false
+}
+
+// This isn't a move, and changes nothing else.
+pub fn Progress.set_draft(edit self, draft: Draft) {
+  claim self == Progress { ..old self, draft }
+
+  @draft = draft
 }
 
 fn Progress.finish_on(self, floor: Floor) -> Finish? {

@@ -1,5 +1,6 @@
 // Reads the text of a save, whole if it can be, and otherwise a part at a time.
 import json { Json }
+import ./drafts { Draft, first_draft }
 import ./flats { Flat }
 import ./progress { Finish, Kept, Progress }
 
@@ -17,6 +18,7 @@ pub fn salvage(text: Str) -> Progress {
     member<u32>(text, "lodgers_met") else 0,
     objects.filter_map(object => json.try_decode<Kept>(object)),
     member<Flat>(text, "latest_move"),
+    member<Draft>(text, "draft") else first_draft,
   )
 }
 
@@ -32,14 +34,17 @@ fn objects_in(text: Str) -> List<Str> {
   objects
 }
 
-const value_ends = ascii_set(",}")
-
-// The value after this name, which is a number or an object with one member.
+// The value after this name, which is a number or an object.
 fn member<T: Json + Owned>(text: Str, name: Str) -> T? {
   after_name = try text.cut_text(json.quote(name)).1
   rest = (try after_name.trim().strip_prefix(":")).trim()
-  end = try rest.find_in(value_ends)
-  json.try_decode<T>(
-    rest[..if rest.starts_with("\{") and rest[end] == '}' { end + 1 } else { end }]
-  )
+  var depth = 0
+  for at, byte in rest.bytes {
+    if depth == 0 and byte is ',' | '}' { return json.try_decode<T>(rest[..at]) }
+    if byte == '{' { depth += 1 }
+    if byte == '}' { depth -= 1 }
+    if byte == '}' and depth == 0 { return json.try_decode<T>(rest[..at + 1]) }
+  }
+
+  none
 }

@@ -4,6 +4,7 @@ const count = `"lodgers_met":45,`
 const lodging = `{"flat":{"attic":0},"knocks":[0],"is_flawless":true}`
 const round = `{"flat":{"floor":4},"knocks":[12],"is_flawless":false}`
 const latest = `"latest_move":{"floor":4}`
+const draft = `"draft":{"beats":16,"taps":[0,1,5]}`
 
 const save = `{"finishes":[`
   + star
@@ -17,6 +18,8 @@ const save = `{"finishes":[`
   + round
   + "],"
   + latest
+  + `,"has_loss":false,`
+  + draft
   + "}"
 
 // Every part whose own text is still there has to be read, however the rest has fared.
@@ -28,6 +31,9 @@ fn expect_intact_parts(text: Str) {
   if text.contains(lodging) { expect progress.play_in(:attic(0)).round.knocks == [0] }
   if text.contains(round) { expect progress.play_in(:floor(4)).round.knocks == [12] }
   if text.contains(round) and text.contains(latest) { expect progress.opening() == :floor(4) }
+  if text.contains(draft) {
+    expect progress.draft.beats == 16 and progress.draft.taps == [0, 1, 5]
+  }
 }
 
 test "no character that's lost, changed or added costs any part but its own" {
@@ -99,4 +105,23 @@ test "whatever play saves is read back whole" (rounds: List<(Flat, List<u8>)>) {
   }
 
   expect read_whole(json.encode(progress)) == progress
+}
+
+test "a draft that the studio couldn't have made is damage, and costs only itself" {
+  bad = each(
+    `{"beats":3,"taps":[0]}`,
+    `{"beats":37,"taps":[0]}`,
+    `{"beats":8,"taps":[]}`,
+    `{"beats":8,"taps":[1]}`,
+    `{"beats":8,"taps":[0,8]}`,
+    `{"beats":8,"taps":[0,2,2]}`,
+    `{"beats":8,"taps":[0,3,2]}`,
+    `{"beats":8}`,
+    "null",
+  )
+
+  text = save.replace(draft, `"draft":` + bad)
+  var rest = salvage(save)
+  rest.set_draft(first_draft)
+  expect read_whole(text) is none and salvage(text) == rest
 }

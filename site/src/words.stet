@@ -1,4 +1,5 @@
 // What the game says about a round. Beats are counted from 1 here, as they are on the screen.
+import ./drafts { Draft, Verdict, fewest_knocks, most_knocks }
 import ./figure { Figure }
 import ./flats { Flat }
 import ./play { Remark }
@@ -66,6 +67,16 @@ pub fn aim_described(round: Round, beat: Int) -> Text {
 
 pub fn figure_described(figure: Figure) -> Text {
   "A knock on beat 1 is answered on {beats_named(figure.answer(0))}"
+}
+
+pub fn verdict_described(draft: Draft, verdict: Verdict) -> Text {
+  match verdict {
+    :lone_tap => "Add another tap."
+    :uneven => "{draft.taps.size} taps can't share {draft.beats} beats evenly."
+    :out_of_range(knocks) => "That would take {knocks.with_noun("knock", "knocks")}. It must take {fewest_knocks} to {most_knocks}."
+    :unfillable => "No knocks can fill this bar."
+    :playable(knocks) => "This fills its bar in {knocks} knocks."
+  }
 }
 
 expect beats_named([4]) == "beat 5"

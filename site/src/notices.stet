@@ -1,0 +1,10 @@
+// What the page has to say about the save that it opened on.
+import ./game
+
+pub view Notices(...div) {
+  <div class="notices" ...>
+    if game.progress.has_loss {
+      <p class="loss" role="alert">"Some saved progress couldn't be read."</p>
+    }
+  </div>
+}

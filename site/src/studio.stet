@@ -1,0 +1,122 @@
+// The studio below floor 1, where a figure is made up.
+import icons { Icon }
+import widgets/list_keys
+import ./drafts {
+  BarLength, Draft, longest_bar, mending, moved, resized, shortest_bar, switched, verdict_on,
+}
+import ./game
+import ./notices { Notices }
+import ./stage { focus_stage }
+import ./words
+
+const studio_id = "studio"
+
+// Gives the focus to whichever is showing, and scrolls it into view.
+pub fn focus_place() {
+  if game.is_in_studio { Window.focus(studio_id) } else { focus_stage() }
+}
+
+pub view Studio() {
+  live draft = game.progress.draft
+
+  <div class="studio">
+    <hgroup>
+      <h2 id={studio_id} tabindex="-1">"The studio"</h2>
+      <p>"Make up a figure. Beat 1 is always a tap."</p>
+    </hgroup>
+    <Notices/>
+    <section aria-label="Draft">
+      <Length draft={@draft}/>
+      <Beats draft={@draft}/>
+      <Judgment draft={@draft}/>
+    </section>
+  </div>
+}
+
+view Length(draft: Draft) {
+  // The bar changes only when the slider is let go, so that sliding too far drops no taps.
+  var sliding_at: BarLength? = none
+  live shown: BarLength = @sliding_at else draft.beats
+
+  fn resize(beats: BarLength) {
+    @sliding_at = none
+    game.set_draft(resized(draft, beats))
+  }
+
+  <div class="length">
+    <strong>"{@shown} beats"</strong>
+    <button
+      class="icon"
+      aria-label="Shorten the bar"
+      disabled={draft.beats == shortest_bar}
+      on.click={resize(draft.beats - 1)}
+    >
+      <Icon name={icons.minus}/>
+    </button>
+    <input
+      type="range"
+      aria-label="Beats in the bar"
+      min={shortest_bar}
+      max={longest_bar}
+      value={@shown}
+      on.input={@sliding_at = if value == draft.beats { none } else { value }}
+      on.change={resize(value)}
+    />
+    <button
+      class="icon"
+      aria-label="Lengthen the bar"
+      disabled={draft.beats == longest_bar}
+      on.click={resize(draft.beats + 1)}
+    >
+      <Icon name={icons.plus}/>
+    </button>
+  </div>
+}
+
+view Beats(draft: Draft) {
+  fn steer(event: KeyEvent, from: Size) {
+    if event.alt or event.ctrl or event.meta { return }
+    move = list_keys.move_for(event.key, :row) else return
+    event.prevent_default()
+    if list_keys.item_after(move, from, draft.beats, :wrap, _ => true) is some(beat) {
+      Window.focus("beat-{beat}")
+    }
+  }
+
+  <div class="beats" role="group" aria-label="Taps">
+    for beat in 0..draft.beats {
+      <button
+        id="beat-{beat}"
+        class="plain"
+        data-beat={beat + 1}
+        aria-label="Beat {beat + 1}"
+        aria-pressed={draft.taps.has(Size(beat))}
+        aria-disabled={beat == 0}
+        on.click={game.set_draft(switched(draft, beat))}
+        on.keydown={steer(event, beat)}
+      >
+        "{beat + 1}"
+      </button>
+    }
+  </div>
+}
+
+view Judgment(draft: Draft) {
+  live verdict = verdict_on(draft)
+  live mend = if @verdict == :unfillable { mending(draft) } else { none }
+
+  <div class="verdict" class.playable={@verdict is :playable(_)}>
+    <p role="status">
+      <span>{words.verdict_described(draft, @verdict)}</span>
+      if @verdict == :unfillable and @mend is none {
+        " "
+        <span>"Moving one tap won't mend it."</span>
+      }
+    </p>
+    if @mend is some(move) {
+      <button on.click={game.set_draft(moved(draft, move))}>
+        "Move the tap on {move.from + 1} to {move.to + 1}"
+      </button>
+    }
+  </div>
+}
