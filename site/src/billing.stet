@@ -13,6 +13,7 @@ pub view Billing() {
           match game.flat {
             :floor(floor) => "Floor {floor}"
             :attic(visit) => "Lodger {Int(visit) + 1}"
+            :guest(_) => "Guest"
           }
         </small>
       </h2>

@@ -1,7 +1,7 @@
 // The line under the stage that says how the round is going, and leads on once it's over.
 import icons { Icon }
 import ./game
-import ./stage { focus_stage }
+import ./studio { focus_place }
 import ./words
 
 pub view Commentary() {
@@ -15,12 +15,13 @@ pub view Commentary() {
         class="primary"
         on.click={
           game.move_on()
-          focus_stage()
+          focus_place()
         }
       >
         match game.next_flat {
-          :floor(floor) => "On to floor {floor}"
-          :attic(_) => "Meet a lodger"
+          some(:floor(floor)) => "On to floor {floor}"
+          some(_) => "Meet a lodger"
+          none => "Back to the studio"
         }
         <Icon name={icons.arrow_right}/>
       </button>

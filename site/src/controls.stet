@@ -3,6 +3,7 @@ import icons { Icon }
 import widgets/shortcuts
 import ./game
 import ./stage { focus_stage_in_place }
+import ./studio { focus_place }
 import ./tempo
 import ./timing { Pace }
 
@@ -21,7 +22,10 @@ pub fn run(command: Command) {
     :take_back => game.take_back()
     :start_over => game.start_over()
     :hint => game.ask_for_hint()
-    :move_on => game.move_on()
+    :move_on => {
+      game.move_on()
+      if game.is_in_studio { focus_place() }
+    }
     :pause => tempo.stop_or_start()
   }
 }

@@ -2,6 +2,7 @@
 import storage
 import ./drafts { Draft }
 import ./flats { Flat }
+import ./guests { Guest }
 import ./progress { Progress }
 import ./saves { read_whole, salvage }
 
@@ -37,7 +38,7 @@ pub live is_previewing = @status == :open and not @round.knocks.has(@aim)
 pub live attic: Flat = match @flat {
   _ if @is_in_studio => @progress.attic()
   :attic(_) if @current.is_half_played() => @flat
-  :attic(_) if @status == :complete => @next_flat
+  :attic(_) if @status == :complete => @next_flat else panic("another lodger always comes")
   else => @progress.attic()
 }
 
@@ -52,12 +53,15 @@ pub fn visit(chosen: Flat) {
 
 pub fn enter_studio() { @is_in_studio = true }
 
+pub fn play_guest(guest: Guest) { visit(:guest(guest)) }
+
 pub fn set_draft(draft: Draft) {
   if draft != @progress.draft { save(it => it.set_draft(draft)) }
 }
 
 pub fn move_on() {
-  if @status == :complete { visit(@next_flat) }
+  if @status != :complete { return }
+  if @next_flat is some(next) { visit(next) } else { enter_studio() }
 }
 
 pub fn aim_at(beat: Int) { @aim = beat.floor_mod(@beats) }

@@ -21,18 +21,22 @@ pub fn lodger(visit: Int) -> Neighbor {
   Neighbor {
     name: "{pick(edit rng, titles)} {pick(edit rng, names)}",
     about: "Here for one night, with a figure that nobody has rehearsed.",
-    look: Look {
-      hat: pick(edit rng, Hat.all),
-      outfit: pick(edit rng, Outfit.all),
-      skin: pick(edit rng, Skin.all),
-      furniture: pick(edit rng, Furniture.all),
-      wall_hue: rng.below(360),
-    },
+    look: pick_look(edit rng),
     round,
   }
 }
 
-fn pick<T: Copy>(edit rng: random.Rng, choices: [T]) -> T {
+pub fn pick_look(edit rng: random.Rng) -> Look {
+  Look {
+    hat: pick(edit rng, Hat.all),
+    outfit: pick(edit rng, Outfit.all),
+    skin: pick(edit rng, Skin.all),
+    furniture: pick(edit rng, Furniture.all),
+    wall_hue: rng.below(360),
+  }
+}
+
+pub fn pick<T: Copy>(edit rng: random.Rng, choices: [T]) -> T {
   require not choices.is_empty()
 
   choices[rng.below(choices.size)]

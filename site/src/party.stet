@@ -77,7 +77,7 @@ view Crowd(layout: Layout) {
 // Everyone comes, and the player is in the middle.
 fn guest_list() -> List<Look> {
   var guests = floors().map(floor => living_on(floor).look)
-  if game.flat is :attic(_) { guests.push(game.neighbor.look) }
+  if game.flat is not :floor(_) { guests.push(game.neighbor.look) }
   guests.insert(guests.size / 2, looks.player)
   guests
 }

@@ -78,3 +78,8 @@ pub fn make_up(tab: BrowserTab, beats: Int, taps: [Int]) {
     if (mark == 'x') != taps.has(at + 1) { switch_taps(tab, [at + 1]) }
   }
 }
+
+pub fn play_figure(tab: BrowserTab, beats: Int, taps: [Int]) {
+  make_up(tab, beats, taps)
+  tab.click("Play")
+}

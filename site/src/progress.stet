@@ -197,6 +197,7 @@ pub fn Progress.record(edit self, play: Play) {
       @finishes.push(Finish { floor, knocks: play.round.knocks, has_star })
     }
     :attic(visit) => @lodgers_met = max(@lodgers_met, visit.saturating_add(1))
+    :guest(_) => {}
   }
 }
 
@@ -265,7 +266,7 @@ pub fn Progress.keep(edit self, play: Play) {
 pub fn Progress.flat_after(self, floor: Int) -> Flat {
   claim match result {
     :floor(next) => next != floor and not is_finished(self, next)
-    :attic(_) => result == @attic()
+    else => result == @attic()
   }
 
   // No floor that's still to be done is passed over.
@@ -281,19 +282,23 @@ pub fn Progress.flat_after(self, floor: Int) -> Flat {
   :floor(next)
 }
 
-// Where the way on leads, once this flat's bar is full.
-pub fn Progress.way_on_from(self, flat: Flat) -> Flat {
+// Where the way on leads, once this flat's bar is full. A guest's leads to the studio, which is
+// none.
+pub fn Progress.way_on_from(self, flat: Flat) -> Flat? {
   // It always leads somewhere else, even if what was saved has since been wiped.
   claim result != flat
   claim match flat {
     :floor(floor) => result == @flat_after(floor)
     :attic(_) if @attic() != flat => result == @attic()
-    :attic(visit) => result is :attic(next) and (next == @lodgers_met or visit == @lodgers_met)
+    :attic(visit) =>
+      result is some(:attic(next)) and (next == @lodgers_met or visit == @lodgers_met)
+    :guest(_) => result is none
   }
 
   match flat {
     :floor(floor) => @flat_after(floor)
     :attic(_) if @attic() != flat => @attic()
     :attic(visit) => :attic(if @lodgers_met == visit { visit +% 1 } else { @lodgers_met })
+    :guest(_) => none
   }
 }

@@ -22,12 +22,13 @@ pub fn salvage(text: Str) -> Progress {
   )
 }
 
-// Each stretch from a brace to the one that closes it, if it's no more than two deep, as parts are.
+// Each stretch from a brace to the one that closes it, if it's no more than three deep, as parts
+// are.
 fn objects_in(text: Str) -> List<Str> {
   var objects = List<Str>(), starts = List<Int>()
   for at, byte in text.bytes {
     if byte == '{' { starts.push(at) }
-    if starts.size > 2 { _ = starts.remove(0) }
+    if starts.size > 3 { _ = starts.remove(0) }
     if byte == '}' and starts.pop() is some(start) { objects.push(text[start..at + 1]) }
   }
 

@@ -5,6 +5,7 @@ import ./drafts {
   BarLength, Draft, longest_bar, mending, moved, resized, shortest_bar, switched, verdict_on,
 }
 import ./game
+import ./guests { Guest }
 import ./notices { Notices }
 import ./stage { focus_stage }
 import ./words
@@ -14,6 +15,11 @@ const studio_id = "studio"
 // Gives the focus to whichever is showing, and scrolls it into view.
 pub fn focus_place() {
   if game.is_in_studio { Window.focus(studio_id) } else { focus_stage() }
+}
+
+pub fn play(guest: Guest) {
+  game.play_guest(guest)
+  focus_stage()
 }
 
 pub view Studio() {
@@ -114,8 +120,17 @@ view Judgment(draft: Draft) {
       }
     </p>
     if @mend is some(move) {
-      <button on.click={game.set_draft(moved(draft, move))}>
+      <button
+        on.click={
+          game.set_draft(moved(draft, move))
+          Window.focus("play")
+        }
+      >
         "Move the tap on {move.from + 1} to {move.to + 1}"
+      </button>
+    } else if Guest.of(draft) is some(guest) {
+      <button id="play" class="primary" on.click={play(guest)}>
+        <Icon name={icons.play}/>"Play"
       </button>
     }
   </div>

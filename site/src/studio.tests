@@ -22,7 +22,7 @@ test "the studio says what's wrong with the draft, which lasts through a reload"
   expect verdict(tab) == "That would take 9 knocks. It must take 2 to 8."
     and offered(tab).is_empty()
   for _ in 0..2 { tab.click("Shorten the bar") }
-  expect verdict(tab) == "This fills its bar in 8 knocks."
+  expect verdict(tab) == "This fills its bar in 8 knocks." and offered(tab) == ["Play"]
   tab.reload()
   tab.click("Studio")
   expect draft_shown(tab) == "xx.............." and tab.value("Beats in the bar") == "16"
@@ -35,6 +35,7 @@ test "a figure that no knocks can fill is mended by moving one tap, if it can be
   expect offered(tab) == ["Move the tap on 4 to 3"]
   tab.click("Move the tap on 4 to 3")
   expect draft_shown(tab) == "xxx........." and verdict(tab) == "This fills its bar in 4 knocks."
+  expect tab.is_focused("Play")
   make_up(tab, 12, [1, 4, 7])
   expect verdict(tab) == "No knocks can fill this bar. Moving one tap won't mend it."
   expect offered(tab).is_empty()

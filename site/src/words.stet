@@ -22,6 +22,7 @@ pub fn commentary(round: Round, remark: Remark?, name: Str) -> Text {
 pub fn praise(flat: Flat, is_flawless: Bool, progress: Progress) -> Text {
   if flat is :attic(_) { return "" }
   star = if is_flawless { " That earns a star." } else { "" }
+  if flat is :guest(_) { return star }
   if progress.flat_after(0) is :attic(_) { "{star} Every window is lit." } else { star }
 }
 
