@@ -4,6 +4,8 @@ nav {
   display: flex;
   flex-direction: column;
   justify-content: end;
+  /* A long list of guests beside it mustn't push it out of sight. */
+  max-height: max(100dvh, 780px);
 }
 
 button {

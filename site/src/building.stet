@@ -7,6 +7,7 @@ import ./neighbors { Floor, floors, living_on }
 import ./rose { Rose }
 import ./studio { focus_place }
 import ./tempo
+import ./words
 
 pub view Building() {
   <nav aria-label="Floors">
@@ -56,13 +57,7 @@ view Storey(floor: Floor) {
   live neighbor = living_on(floor)
   live finished = game.progress.finished_round(floor)
   live has_star = game.progress.has_star(floor)
-  live standing = if @has_star {
-    ", starred"
-  } else if @finished is not none {
-    ", finished"
-  } else {
-    ""
-  }
+  live standing = words.standing(@finished is not none, @has_star)
 
   <button
     class="plain storey"

@@ -53,7 +53,10 @@ pub fn visit(chosen: Flat) {
 
 pub fn enter_studio() { @is_in_studio = true }
 
-pub fn play_guest(guest: Guest) { visit(:guest(guest)) }
+pub fn play_guest(guest: Guest) {
+  save(it => it.welcome(guest))
+  visit(:guest(guest))
+}
 
 pub fn set_draft(draft: Draft) {
   if draft != @progress.draft { save(it => it.set_draft(draft)) }

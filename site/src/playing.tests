@@ -30,7 +30,7 @@ pub fn bar(tab: BrowserTab) -> Text {
 // The beats for which something is drawn. The selector has # where the beat's number goes.
 pub fn beats_with(tab: BrowserTab, selector: Str) -> List<Int> {
   var beats = List<Int>()
-  for beat in 1..=max(tab.count(css(".tile")), tab.count(css(".bead"))) {
+  for beat in 1..=max(tab.count(css(".tile")), tab.count(css(".bead, .guests .petal"))) {
     if tab.count(css(selector.replace("#", "[data-beat='{beat}']"))) > 0 { beats.push(beat) }
   }
 
@@ -83,3 +83,7 @@ pub fn play_figure(tab: BrowserTab, beats: Int, taps: [Int]) {
   make_up(tab, beats, taps)
   tab.click("Play")
 }
+
+pub fn guests_listed(tab: BrowserTab) -> List<Text> { tab.texts(css(".guests strong")) }
+
+pub fn visit_guest(tab: BrowserTab, name: Str) { tab.click(css(".guests .entry", showing: name)) }

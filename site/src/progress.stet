@@ -3,6 +3,8 @@ import json { Json }
 import ./drafts { Draft, first_draft }
 import ./figure { fills }
 import ./flats { Flat, is_same_flat, neighbor_in }
+import ./guest_book { GuestBook }
+import ./guests { Guest }
 import ./neighbors { Floor, floors, living_on }
 import ./play { Play, is_fresh }
 import ./round { Round, can_be_played }
@@ -56,6 +58,7 @@ pub type Progress {
   // Whether some of a save couldn't be read, and the player is still being told so.
   pub readonly has_loss: Bool = false,
   pub readonly draft: Draft = first_draft,
+  pub readonly guests: GuestBook = GuestBook(),
 }
   // Nothing that has been won is ever taken away.
   claim every method { @lodgers_met >= old @lodgers_met }
@@ -73,9 +76,13 @@ pub fn Progress.new() -> Progress { Progress {} }
 // Whether play could have made every part of it.
 pub fn Progress.is_sound(self) -> Bool {
   claim result
-    == (@finishes.all(finish => fills_its_bar(finish)) and @rounds.all(kept => could_be_left(kept)))
+    == (@finishes.all(finish => fills_its_bar(finish))
+      and @rounds.all(kept => could_be_left(kept))
+      and @guests.is_sound())
 
-  @finishes.all(finish => finish.is_sound()) and @rounds.all(kept => kept.is_sound())
+  @finishes.all(finish => finish.is_sound())
+    and @rounds.all(kept => kept.is_sound())
+    and @guests.is_sound()
 }
 
 // What's left of a damaged save, given the parts of it that could be read.
@@ -85,6 +92,7 @@ pub fn Progress.salvaged(
   rounds: [Kept],
   latest_move: Flat?,
   draft: Draft,
+  take guests: GuestBook,
 ) -> Progress {
   // Each part stands or falls alone, whatever is wrong with the others.
   claim result.finishes == finishes.filter(finish => fills_its_bar(finish))
@@ -105,13 +113,20 @@ pub fn Progress.salvaged(
     if could_be_left(kept) { result.kept_in(kept.flat) is not none }
   }
 
+  // A guest that has a good round is listed, so that there's a way back to it.
+  good_rounds = rounds.filter(kept => kept.is_sound())
+  for kept in good_rounds {
+    if kept.flat is :guest(guest) { guests.welcome(guest) }
+  }
+
   Progress {
     finishes: finishes.filter(finish => finish.is_sound()),
     lodgers_met,
-    rounds: rounds.filter(kept => kept.is_sound()),
+    rounds: good_rounds,
     latest_move,
     has_loss: true,
     draft,
+    guests,
   }
 }
 
@@ -126,6 +141,13 @@ pub fn Progress.set_draft(edit self, draft: Draft) {
   claim self == Progress { ..old self, draft }
 
   @draft = draft
+}
+
+// Lists the guest, if it's new. This isn't a move either.
+pub fn Progress.welcome(edit self, guest: Guest) {
+  claim self == Progress { ..old self, guests: @guests } and @guests.has(guest)
+
+  @guests.welcome(guest)
 }
 
 fn Progress.finish_on(self, floor: Floor) -> Finish? {
@@ -197,7 +219,7 @@ pub fn Progress.record(edit self, play: Play) {
       @finishes.push(Finish { floor, knocks: play.round.knocks, has_star })
     }
     :attic(visit) => @lodgers_met = max(@lodgers_met, visit.saturating_add(1))
-    :guest(_) => {}
+    :guest(guest) => @guests.record(guest, play.round.knocks, play.is_flawless)
   }
 }
 
@@ -256,6 +278,8 @@ pub fn Progress.keep(edit self, play: Play) {
 
   claim @finishes == old @finishes and @lodgers_met == old @lodgers_met
 
+  // Another tab may have removed the guest.
+  if play.flat is :guest(guest) { @guests.welcome(guest) }
   @latest_move = play.flat
   @rounds.retain(kept => not is_same_flat(kept.flat, play.flat))
   if not play.is_half_played() { return }

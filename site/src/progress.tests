@@ -1,3 +1,5 @@
+import ./places { Place, Sample }
+
 test "the way leads up, then back to the floors that were skipped, and then to the attic" {
   var progress = Progress()
   expect progress.flat_after(0) == :floor(1)
@@ -51,11 +53,38 @@ test "a real save is read, and can be added to" {
   expect progress.flat_after(0) == :floor(4) and progress.lodgers_met == 4
 }
 
+data AnySave {
+  finishes: List<Finish>,
+  lodgers_met: u32,
+  rounds: List<(Place, List<Int>, Bool)>,
+  latest_move: Place?,
+  has_loss: Bool,
+  guests: List<Sample>,
+}
+
+fn AnySave.progress(self) -> Progress {
+  var progress = Progress {
+    finishes: @finishes,
+    lodgers_met: @lodgers_met,
+    rounds: @rounds.map(((place, knocks, is_flawless)) => Kept {
+      flat: place.flat(),
+      knocks,
+      is_flawless,
+    }),
+    latest_move: @latest_move.map(place => place.flat()),
+    has_loss: @has_loss,
+  }
+
+  for sample in @guests { progress.welcome(sample.guest()) }
+
+  progress
+}
+
 test "whatever was saved before, a finish is there when it's read back" (
-  before: Progress,
+  before: AnySave,
   floor: Floor,
 ) {
-  var after = copy before
+  var after = before.progress()
   after.record(solved(:floor(floor)))
   read_back = json.decode<Progress>(json.encode(after))
   expect read_back == after and read_back.finished_round(floor) is not none
@@ -73,11 +102,11 @@ test "the way on leads to the attic's half-played round" {
 }
 
 test "whatever was saved before, a half-played round is there when it's read back" (
-  before: Progress,
-  flat: Flat,
+  before: AnySave,
+  place: Place,
   beats: List<u8>,
 ) {
-  var after = copy before, play = Play(flat)
+  var after = before.progress(), play = Play(place.flat())
   for beat in beats { _ = play.knock(Int(beat) % play.round.figure.beats) }
   after.keep(play)
   read_back = json.decode<Progress>(json.encode(after))

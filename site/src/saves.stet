@@ -2,6 +2,7 @@
 import json { Json }
 import ./drafts { Draft, first_draft }
 import ./flats { Flat }
+import ./guest_book { GuestBook, GuestFinish, Listing }
 import ./progress { Finish, Kept, Progress }
 
 // Returns none if any of it is damaged. A name that isn't known may be a damaged one.
@@ -19,6 +20,10 @@ pub fn salvage(text: Str) -> Progress {
     objects.filter_map(object => json.try_decode<Kept>(object)),
     member<Flat>(text, "latest_move"),
     member<Draft>(text, "draft") else first_draft,
+    GuestBook.salvaged(
+      objects.filter_map(object => json.try_decode<Listing>(object)),
+      objects.filter_map(object => json.try_decode<GuestFinish>(object)),
+    ),
   )
 }
 

@@ -1,3 +1,5 @@
+import ./places { Place }
+
 const star = `{"floor":1,"knocks":[0,2,4],"has_star":true}`
 const finish = `{"floor":3,"knocks":[0,3,6,9],"has_star":false}`
 const count = `"lodgers_met":45,`
@@ -90,10 +92,10 @@ test "a list that's null, or whose name is damaged, isn't taken for an empty one
   expect read_whole(save.replace("finishes", "finishez")) is none
 }
 
-test "whatever play saves is read back whole" (rounds: List<(Flat, List<u8>)>) {
+test "whatever play saves is read back whole" (rounds: List<(Place, List<u8>)>) {
   var progress = Progress()
-  for (flat, beats) in rounds {
-    var play = progress.play_in(flat)
+  for (place, beats) in rounds {
+    var play = progress.play_in(place.flat())
     for beat in beats {
       // A hinted knock now and then lets some of the bars fill.
       wanted = if beat % 2 == 0 { play.ask_for_hint() } else { none }

@@ -5,6 +5,7 @@ import ./drafts {
   BarLength, Draft, longest_bar, mending, moved, resized, shortest_bar, switched, verdict_on,
 }
 import ./game
+import ./guest_list { GuestList }
 import ./guests { Guest }
 import ./notices { Notices }
 import ./stage { focus_stage }
@@ -36,6 +37,7 @@ pub view Studio() {
       <Beats draft={@draft}/>
       <Judgment draft={@draft}/>
     </section>
+    <GuestList/>
   </div>
 }
 

@@ -70,6 +70,15 @@ pub fn figure_described(figure: Figure) -> Text {
   "A knock on beat 1 is answered on {beats_named(figure.answer(0))}"
 }
 
+pub fn figure_spelled(figure: Figure) -> Text {
+  "taps on {beats_named(figure.answer(0))} of {figure.beats}"
+}
+
+// What a label adds about a floor or a guest.
+pub fn standing(is_finished: Bool, has_star: Bool) -> Str {
+  if has_star { ", starred" } else if is_finished { ", finished" } else { "" }
+}
+
 pub fn verdict_described(draft: Draft, verdict: Verdict) -> Text {
   match verdict {
     :lone_tap => "Add another tap."

@@ -1,0 +1,62 @@
+h3 {
+  margin: 0 0 8px;
+  font: 700 1.25rem var(--font-heading);
+}
+
+p {
+  margin: 0;
+  color: var(--dim);
+}
+
+ul {
+  display: grid;
+  gap: 6px;
+  margin: 0;
+  padding: 0;
+  list-style: none;
+}
+
+li {
+  display: flex;
+  align-items: center;
+  margin: 0;
+  border-radius: var(--radius);
+  background: #241f45;
+}
+
+.entry {
+  flex: 1;
+  display: flex;
+  gap: 12px;
+  align-items: center;
+  min-width: 0;
+  min-height: 60px;
+  padding: 6px 12px;
+  border-radius: var(--radius);
+  color: var(--cream);
+  text-align: start;
+  white-space: normal;
+}
+
+.entry:hover { background: #3b3468 }
+
+.portrait {
+  flex: none;
+  width: 34px;
+  border-radius: 17px 17px 2px 2px;
+  background: #6a68a8;
+}
+
+.about { flex: 1 }
+.star { color: var(--gold) }
+
+small {
+  display: block;
+  color: var(--dim);
+}
+
+.keepsake {
+  --loop-width: 6;
+  flex: none;
+  width: 48px;
+}

@@ -1,0 +1,45 @@
+// The studio's list of guests.
+import ./dancer { Head }
+import ./game
+import ./guests { Guest, dancer_of }
+import ./rose { Rose }
+import ./studio { play }
+import ./words
+
+pub view GuestList() {
+  live guests = game.progress.guests.newest_first()
+
+  <section aria-label="Guests">
+    <h3>"Guests"</h3>
+    if @guests.is_empty() { <p>"None yet. Play a figure, and a guest comes to dance it."</p> }
+    <ul class="guests">
+      for guest in @guests key guest { <Entry guest={guest}/> }
+    </ul>
+  </section>
+}
+
+view Entry(guest: Guest) {
+  live dancer = dancer_of(guest)
+  live finished = game.progress.guests.finished_round(guest)
+  live has_star = game.progress.guests.has_star(guest)
+  live standing = words.standing(@finished is not none, @has_star)
+
+  <li>
+    <button
+      class="plain entry"
+      aria-label="{@dancer.name}, {words.figure_spelled(guest)}{@standing}"
+      on.click={play(guest)}
+    >
+      <svg class="portrait voice-0" viewBox="-25 -37 50 58" style.color={@dancer.look.skin.color}>
+        <Head hat={@dancer.look.hat}/>
+      </svg>
+      <span class="about">
+        <strong>{@dancer.name} if @has_star { <span class="star">" ★"</span> }</strong>
+        <small>{words.figure_spelled(guest)}</small>
+      </span>
+      if @finished is some(round) {
+        <svg class="keepsake" viewBox="-142 -142 284 284"><Rose round={round}/></svg>
+      }
+    </button>
+  </li>
+}
