@@ -29,3 +29,9 @@ body, .page {
 }
 
 h1, h2 { font-family: var(--font-heading) }
+
+dialog.confirm {
+  --border: #4a4277;
+  background: #241f45;
+  color: var(--cream);
+}

@@ -1,5 +1,6 @@
 // Broom and Tap Shoes: a silent rhythm game about filling a bar with copies of one figure.
 import icons { Icon }
+import widgets/dialog
 import widgets/shortcuts
 import ./billing { Billing }
 import ./building { Building }
@@ -13,6 +14,9 @@ import ./studio { Studio, focus_place }
 
 // Only save writes to storage. What it writes is only tested.
 claim never uses Storage.set except [game.save]
+
+// A guest is removed only once the player has agreed.
+claim before game.remove_guest(_) { dialog.confirm returned true }
 
 view Page() {
   var listener = shortcuts.Listener()
@@ -52,5 +56,6 @@ view Page() {
     }
     <Building/>
     if @shows_help { <Help on.close={close_help()}/> }
+    <dialog.ConfirmDialog/>
   </div>
 }

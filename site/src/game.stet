@@ -58,6 +58,8 @@ pub fn play_guest(guest: Guest) {
   visit(:guest(guest))
 }
 
+pub fn remove_guest(guest: Guest) { save(it => it.remove_guest(guest)) }
+
 pub fn set_draft(draft: Draft) {
   if draft != @progress.draft { save(it => it.set_draft(draft)) }
 }

@@ -73,6 +73,15 @@ pub fn GuestBook.record(edit self, guest: Guest, knocks: [Int], is_flawless: Boo
   @roses.push(GuestFinish { guest, knocks, has_star })
 }
 
+pub fn GuestBook.remove(edit self, guest: Guest) {
+  claim @newest_first() == (old @newest_first()).filter(other => other != guest)
+  claim @finished_round(guest) is none and not @has_star(guest)
+  claim every other: Guest { other == guest or @finish_of(other) == old @finish_of(other) }
+
+  @listings.retain(listing => listing.listed != guest)
+  @roses.retain(finish => finish.guest != guest)
+}
+
 // What's left of the book in a damaged save. A guest that has a good finish is listed, whatever has
 // become of its listing.
 pub fn GuestBook.salvaged(listings: [Listing], finishes: [GuestFinish]) -> GuestBook {

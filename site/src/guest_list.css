@@ -60,3 +60,13 @@ small {
   flex: none;
   width: 48px;
 }
+
+.remove {
+  flex: none;
+  min-height: 44px;
+  margin-inline-end: 6px;
+  padding-inline: 10px;
+  color: var(--dim);
+}
+
+section { outline: none }

@@ -1,4 +1,5 @@
 // The studio's list of guests.
+import widgets/dialog
 import ./dancer { Head }
 import ./game
 import ./guests { Guest, dancer_of }
@@ -6,12 +7,28 @@ import ./rose { Rose }
 import ./studio { play }
 import ./words
 
+action ask_to_remove(guest: Guest) {
+  skip if running
+
+  is_agreed = await dialog.confirm(
+    "Remove {dancer_of(guest).name}?",
+    detail: "This forgets the rose, the star and any half-played round of the guest with {words.figure_spelled(guest)}.",
+    accept: "Remove",
+    decline: "Keep",
+    is_destructive: true,
+  )
+
+  if is_agreed { game.remove_guest(guest) }
+}
+
 pub view GuestList() {
   live guests = game.progress.guests.newest_first()
 
-  <section aria-label="Guests">
+  <section aria-label="Guests" tabindex="-1">
     <h3>"Guests"</h3>
-    if @guests.is_empty() { <p>"None yet. Play a figure, and a guest comes to dance it."</p> }
+    if @guests.is_empty() {
+      <p>"None yet. Play a figure, and a guest comes to dance it."</p>
+    }
     <ul class="guests">
       for guest in @guests key guest { <Entry guest={guest}/> }
     </ul>
@@ -34,12 +51,17 @@ view Entry(guest: Guest) {
         <Head hat={@dancer.look.hat}/>
       </svg>
       <span class="about">
-        <strong>{@dancer.name} if @has_star { <span class="star">" ★"</span> }</strong>
+        <strong>
+          {@dancer.name} if @has_star { <span class="star">" ★"</span> }
+        </strong>
         <small>{words.figure_spelled(guest)}</small>
       </span>
       if @finished is some(round) {
         <svg class="keepsake" viewBox="-142 -142 284 284"><Rose round={round}/></svg>
       }
+    </button>
+    <button class="ghost remove" aria-label="Remove {@dancer.name}" on.click={ask_to_remove(guest)}>
+      "Remove"
     </button>
   </li>
 }

@@ -87,3 +87,8 @@ pub fn play_figure(tab: BrowserTab, beats: Int, taps: [Int]) {
 pub fn guests_listed(tab: BrowserTab) -> List<Text> { tab.texts(css(".guests strong")) }
 
 pub fn visit_guest(tab: BrowserTab, name: Str) { tab.click(css(".guests .entry", showing: name)) }
+
+pub fn remove_guest(tab: BrowserTab, name: Str, answer: Str = "Remove") {
+  tab.click("Remove {name}")
+  tab.click(css("dialog button", text: answer))
+}

@@ -150,6 +150,19 @@ pub fn Progress.welcome(edit self, guest: Guest) {
   @guests.welcome(guest)
 }
 
+pub fn Progress.remove_guest(edit self, guest: Guest) {
+  // Its rose, star and round are forgotten.
+  claim not @guests.has(guest) and @guests.finished_round(guest) is none
+  claim is_fresh(@play_in(:guest(guest)))
+
+  // Nothing else is.
+  claim self == Progress { ..old self, guests: @guests, rounds: @rounds }
+  claim every other: Flat { other == :guest(guest) or @kept_in(other) == old @kept_in(other) }
+
+  @guests.remove(guest)
+  @rounds.retain(kept => kept.flat != :guest(guest))
+}
+
 fn Progress.finish_on(self, floor: Floor) -> Finish? {
   @finishes.last_where(finish => finish.floor == floor)
 }
