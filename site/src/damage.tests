@@ -1,6 +1,8 @@
 // Opening the page on a save that's partly or wholly unreadable.
 import test_tabs { BrowserTab, css, open_blank_tab, open_tab }
-import ./playing { bar, go_to, heading, knock, label_of, tells_of_loss }
+import ./playing {
+  bar, draft_shown, go_to, guests_listed, heading, knock, label_of, play_figure, tells_of_loss,
+}
 
 with test_tabs
 
@@ -152,4 +154,32 @@ test "while there's no room to set a damaged save aside, it isn't written over" 
   tab.reload()
   expect_the_rest(tab)
   expect bar(tab) == "ABABC.C....." and tab.stored(:local, "progress.unread") == damaged_save
+}
+
+test "a save from before the studio opens whole, with no guests and the first draft" {
+  tab = open_on(
+    `{"finishes":[{"floor":1,"knocks":[0,2,4],"has_star":true}],"lodgers_met":4,`
+      + `"rounds":[{"flat":{"floor":4},"knocks":[12],"is_flawless":true}],`
+      + `"latest_move":{"floor":4},"has_loss":false}`
+  )
+  expect bar(tab) == "A..A........A..A" and label_of(tab, 1) == "Floor 1, Little Pip, starred"
+  tab.click("Studio")
+  expect draft_shown(tab) == "x..........." and guests_listed(tab).is_empty()
+  tab.click("Beat 2")
+  expect not tells_of_loss(tab) and tab.stored(:local, "progress.unread") is none
+}
+
+test "a guest whose figure can't be played is lost alone, with its round" {
+  tab = open_tab("/")
+  play_figure(tab, 18, [1, 5, 9])
+  knock(tab, [1])
+  play_figure(tab, 8, [1, 5])
+  knock(tab, [1, 2, 3, 4])
+  tab.click("Back to the studio")
+  save = tab.stored(:local, "progress") else panic("nothing was saved")
+  tab.store(:local, "progress", save.replace("[0,4,8]", "[0,1,3]"))
+  tab.reload()
+  expect heading(tab) == "Little Pip Floor 1" and tells_of_loss(tab)
+  tab.click("Studio")
+  expect guests_listed(tab) == ["Yara Toe ★"] and draft_shown(tab) == "x...x..."
 }

@@ -16,7 +16,10 @@ fn GuestFinish.round(self) -> Round? { Round.filled_by(@guest, @knocks) }
 
 // The oldest listing comes first.
 pub type GuestBook { listings: List<Listing> = [], roses: List<GuestFinish> = [] }
-  claim @listings.all_distinct(listing => listing.listed)
+  // No guest is listed twice. It's spelled out so that a save is tested against it as it's read.
+  claim every later in 0..@listings.size {
+    every earlier in 0..later { @listings[earlier].listed != @listings[later].listed }
+  }
 
 pub GuestBook is Json
 

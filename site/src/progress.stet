@@ -160,7 +160,8 @@ pub fn Progress.remove_guest(edit self, guest: Guest) {
   claim every other: Flat { other == :guest(guest) or @kept_in(other) == old @kept_in(other) }
 
   @guests.remove(guest)
-  @rounds.retain(kept => kept.flat != :guest(guest))
+  flat = Flat.guest(guest)
+  @rounds.retain(kept => kept.flat != flat)
 }
 
 fn Progress.finish_on(self, floor: Floor) -> Finish? {

@@ -1,4 +1,4 @@
-import ./places { Place }
+import ./places { Place, Sample }
 
 const star = `{"floor":1,"knocks":[0,2,4],"has_star":true}`
 const finish = `{"floor":3,"knocks":[0,3,6,9],"has_star":false}`
@@ -126,4 +126,89 @@ test "a draft that the studio couldn't have made is damage, and costs only itsel
   var rest = salvage(save)
   rest.set_draft(first_draft)
   expect read_whole(text) is none and salvage(text) == rest
+}
+
+// These guests are the samples `gappy`, `shortest` and `like_floor_3`, from the oldest.
+const gappy = `{"listed":{"beats":18,"taps":[0,4,8]}}`
+const shortest = `{"listed":{"beats":4,"taps":[0,1]}}`
+const like_floor_3 = `{"listed":{"beats":12,"taps":[0,4,5]}}`
+const rose = `{"guest":{"beats":4,"taps":[0,1]},"knocks":[2,0],"has_star":true}`
+const visit = `{"flat":{"guest":{"beats":18,"taps":[0,4,8]}},"knocks":[0,2],"is_flawless":false}`
+const latest_visit = `"latest_move":{"guest":{"beats":18,"taps":[0,4,8]}}`
+
+const guests_save = [
+  `{"finishes":[`, star, `],"lodgers_met":0,"rounds":[`, visit, "],", latest_visit,
+  `,"has_loss":false,`, draft, `,"guests":{"listings":[`, gappy, ",", shortest, ",", like_floor_3,
+  `],"roses":[`, rose, "]}}",
+].join("")
+
+fn expect_intact_guests(text: Str) {
+  expect_intact_parts(text)
+  progress = read_whole(text) else salvage(text)
+  listings = [
+    (like_floor_3, Sample.like_floor_3),
+    (shortest, Sample.shortest),
+    (gappy, Sample.gappy),
+  ]
+  intact = listings.filter(it => text.contains(it.0)).map(it => it.1.guest())
+  expect progress.guests.newest_first().filter(guest => intact.has(guest)) == intact
+  if text.contains(rose) { expect progress.guests.has_star(Sample.shortest.guest()) }
+  if not text.contains(visit) { return }
+  flat = Flat.guest(Sample.gappy.guest())
+  expect progress.play_in(flat).round.knocks == [0, 2]
+  if text.contains(latest_visit) { expect progress.opening() == flat }
+}
+
+test "no damage to one place in a save costs another guest, or changes their order" {
+  set_time_limit(120s)
+  for at in 0..guests_save.size {
+    expect_intact_guests(guests_save[..at])
+    for junk in ["", "x", "2", "\"", ",", "[", "]", "\{", "}"] {
+      expect_intact_guests(guests_save[..at] + junk + guests_save[at + 1..])
+      expect_intact_guests(guests_save[..at] + junk + guests_save[at..])
+    }
+  }
+}
+
+test "a save with guests is read whole, and salvage finds all of it, however it's spaced" {
+  text = each(guests_save, json.pretty(guests_save))
+  var salvaged = salvage(text)
+  salvaged.dismiss_loss()
+  expect read_whole(text) == salvaged and json.encode(salvaged) == guests_save
+}
+
+test "a figure that the studio would refuse is damage, wherever it's saved" {
+  figure = each(
+    `{"beats":12,"taps":[0,1,3]}`,
+    `{"beats":18,"taps":[0,1]}`,
+    `{"beats":4,"taps":[0,1,2,3]}`,
+    `{"beats":4,"taps":[0]}`,
+    `{"beats":2,"taps":[0]}`,
+    `{"beats":40,"taps":[0,1,2,3,4]}`,
+    `{"beats":8,"taps":[1,5]}`,
+    `{"beats":8,"taps":[0,12]}`,
+  )
+
+  (neighbor, part) = each(
+    (gappy, `{"listed":#}`),
+    (rose, `{"guest":#,"knocks":[0,2,4,6,8,10,12,14,16],"has_star":true}`),
+    (visit, `{"flat":{"guest":#},"knocks":[0],"is_flawless":true}`),
+  )
+
+  text = guests_save.replace(neighbor, neighbor + "," + part.replace("#", figure))
+  expect read_whole(text) is none and salvage(text) == salvage(guests_save)
+}
+
+test "a guest that's listed twice, or a rose that doesn't fill its bar, is damage" {
+  text = each(
+    guests_save.replace(like_floor_3, like_floor_3 + "," + gappy),
+    guests_save.replace(rose, rose + "," + rose.replace("[2,0]", "[2,1]")),
+  )
+
+  expect read_whole(text) is none and salvage(text) == salvage(guests_save)
+}
+
+test "a guest whose listing is damaged is listed again, if it has a good rose or round" {
+  text = guests_save.replace(`"listed"`, `"lisped"`)
+  expect salvage(text).guests.newest_first() == [Sample.gappy.guest(), Sample.shortest.guest()]
 }

@@ -111,6 +111,7 @@ view Beats(draft: Draft) {
 
 view Judgment(draft: Draft) {
   live verdict = verdict_on(draft)
+  live guest = if @verdict is :playable(_) { Guest.of(copy draft) } else { none }
   live mend = if @verdict == :unfillable { mending(draft) } else { none }
 
   <div class="verdict" class.playable={@verdict is :playable(_)}>
@@ -130,7 +131,7 @@ view Judgment(draft: Draft) {
       >
         "Move the tap on {move.from + 1} to {move.to + 1}"
       </button>
-    } else if Guest.of(draft) is some(guest) {
+    } else if @guest is some(guest) {
       <button id="play" class="primary" on.click={play(guest)}>
         <Icon name={icons.play}/>"Play"
       </button>
