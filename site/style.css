@@ -30,8 +30,11 @@ body, .page {
 
 h1, h2 { font-family: var(--font-heading) }
 
-dialog.confirm {
+dialog {
   --border: #4a4277;
   background: #241f45;
   color: var(--cream);
 }
+
+/* A toast keeps to the top, where it covers none of the buttons that play needs. */
+.toasts { --toasts-inset: 0.5rem 1rem auto auto }

@@ -2,6 +2,7 @@
 import icons { Icon }
 import widgets/dialog
 import widgets/shortcuts
+import widgets/toasts
 import ./billing { Billing }
 import ./building { Building }
 import ./commentary { Commentary }
@@ -9,8 +10,11 @@ import ./controls { Controls }
 import ./game
 import ./help { Help }
 import ./notices { Notices }
+import ./sharing { BrowserCopier, Copier }
 import ./stage { Stage }
 import ./studio { Studio, focus_place }
+
+with Copier = BrowserCopier {}
 
 // Only save writes to storage. What it writes is only tested.
 claim never uses Storage.set except [game.save]
@@ -57,5 +61,6 @@ view Page() {
     <Building/>
     if @shows_help { <Help on.close={close_help()}/> }
     <dialog.ConfirmDialog/>
+    <toasts.ToastList/>
   </div>
 }

@@ -33,6 +33,15 @@ figure {
   margin: 0;
 }
 
+hgroup { flex-grow: 1 }
+
+.share {
+  flex: none;
+  background: #2c2650;
+}
+
+.share:hover { background: #3b3468 }
+
 .score {
   display: flex;
   gap: 2px;
@@ -55,7 +64,10 @@ figure {
 
 @media (max-width: 640px) {
   header { display: grid }
+  header:has(.share) { grid-template-columns: minmax(0, 1fr) auto }
+  header:has(.share) hgroup { grid-column: span 2 }
   figure { gap: 0 }
+  .score { min-width: 0 }
   p, figcaption { font-size: 0.85rem }
 }
 
@@ -74,6 +86,12 @@ figure {
   figure, .score { min-width: 0 }
   figcaption { font-size: 0.8rem }
   p { display: none }
+
+  .share {
+    height: 28px;
+    min-height: 0;
+    padding-block: 0;
+  }
 
   .score span {
     flex-basis: 10px;

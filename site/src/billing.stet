@@ -1,6 +1,7 @@
 // The heading over the stage, which names the neighbor and spells out their figure.
 import ./figure { Figure }
 import ./game
+import ./sharing { CopyLink }
 import ./words
 
 pub view Billing() {
@@ -20,6 +21,7 @@ pub view Billing() {
       <p>{game.neighbor.about}</p>
     </hgroup>
     <Score figure={game.round.figure}/>
+    if game.flat is :guest(guest) { <CopyLink guest={guest} class="share"/> }
   </header>
 }
 

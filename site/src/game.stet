@@ -16,6 +16,9 @@ pub live progress = if @is_damaged { @salvaged.value } else { @saved.value }
 // The round that was left for the studio isn't shown, and takes no moves.
 pub var is_in_studio = false
 
+// Whether the page opened on a link that it refused, and is still saying so.
+pub var has_bad_link = false
+
 var current = @progress.play_in(@progress.opening())
 pub live flat = @current.flat
 pub live neighbor = @current.neighbor
@@ -46,12 +49,21 @@ pub fn is_at(place: Flat) -> Bool { not @is_in_studio and @flat == place }
 
 pub fn visit(chosen: Flat) {
   play = @progress.play_in(chosen)
-  if not is_at(chosen) { @aim = play.round.knocks.last() else 0 }
+  if not is_at(chosen) {
+    @aim = play.round.knocks.last() else 0
+    @has_bad_link = false
+  }
+
   if @is_in_studio { @current = play } else { @current.visit(play) }
   @is_in_studio = false
 }
 
-pub fn enter_studio() { @is_in_studio = true }
+pub fn enter_studio() {
+  @is_in_studio = true
+  @has_bad_link = false
+}
+
+pub fn refuse_link() { @has_bad_link = true }
 
 pub fn play_guest(guest: Guest) {
   save(it => it.welcome(guest))
@@ -75,7 +87,9 @@ pub fn knock(beat: Int) {
   aim_at(beat)
   reply = @current.knock(@aim)
   if reply != :stopped { @swings += 1 }
-  if reply == :answered { save_move(dismisses_loss: @progress.has_loss) }
+  if reply != :answered { return }
+  @has_bad_link = false
+  save_move(dismisses_loss: @progress.has_loss)
 }
 
 pub fn take_back() {

@@ -43,7 +43,12 @@ pub fn GuestBook.has(self, guest: Guest) -> Bool {
 
 pub fn GuestBook.welcome(edit self, guest: Guest) {
   // A new guest goes to the top, and one that's listed leaves the order alone.
-  claim if old @has(guest) { self == old self } else { @newest_first() == [guest] + old @newest_first() }
+  claim if old @has(guest) {
+    self == old self
+  } else {
+    @newest_first() == [guest] + old @newest_first()
+  }
+
   claim @roses == old @roses
 
   if not @has(guest) { @listings.push(Listing { listed: guest }) }

@@ -1,9 +1,6 @@
 .help {
   width: min(40rem, 100vw - 24px);
-  --border: #4a4277;
   max-width: none;
-  background: #241f45;
-  color: var(--cream);
 }
 
 p { color: inherit }

@@ -1,4 +1,4 @@
-// What the page has to say about the save that it opened on.
+// What the page has to say about the save and the link that it opened on.
 import ./game
 
 pub view Notices(...div) {
@@ -6,5 +6,6 @@ pub view Notices(...div) {
     if game.progress.has_loss {
       <p class="loss" role="alert">"Some saved progress couldn't be read."</p>
     }
+    if game.has_bad_link { <p role="alert">"That link's figure can't be played."</p> }
   </div>
 }

@@ -157,7 +157,9 @@ pub fn Progress.remove_guest(edit self, guest: Guest) {
 
   // Nothing else is.
   claim self == Progress { ..old self, guests: @guests, rounds: @rounds }
-  claim every other: Flat { other == :guest(guest) or @kept_in(other) == old @kept_in(other) }
+  claim every other: Flat {
+    other == :guest(guest) or @kept_in(other) == old @kept_in(other)
+  }
 
   @guests.remove(guest)
   flat = Flat.guest(guest)

@@ -101,3 +101,19 @@ test "choosing a flat brings it all back from part way down the page, and a fing
   tab.finger_up()
   expect beats_with(tab, ".puff#") == [2, 11, 15, 30]
 }
+
+test "a guest's round and its link are in view too, with the longest figure and the shortest" {
+  set_time_limit(120s)
+  (width, height) = each((844, 390), (740, 360), (640, 360))
+  (tab, window) = open_at(width, height)
+  for link in ["/?bar=36&taps=1,2,3,4,5,36", "/?bar=4&taps=1,2"] {
+    tab.visit(link)
+    tab.click("Still")
+    expect_in_view(tab, window, ".socket")
+    expect is_inside(tab.bounding_box("Copy link"), window)
+    expect not tab.bounding_box("Copy link").overlaps(tab.bounding_box(css("figure")))
+    follow_hints(tab)
+    expect_in_view(tab, window, ".party .petal, .party .disc, .bead")
+    expect not tab.overflows_horizontally(css("html"))
+  }
+}
