@@ -1,4 +1,5 @@
 // The front of the building, with a button for each floor. A finished floor has its light on.
+import ./bookmark { Bookmark }
 import ./dancer { Head }
 import ./flats { Flat }
 import ./game
@@ -39,14 +40,16 @@ view StudioDoor() {
 
 view Attic() {
   live met = game.progress.lodgers_met
+  live is_marked = game.progress.is_half_played(game.progress.attic())
 
   <button
     class="plain attic"
     aria-label="Attic"
+    aria-describedby={if @is_marked { "attic-mark" }}
     aria-current={game.flat is :attic(_) and not game.is_in_studio}
     on.click={enter(game.attic)}
   >
-    "Attic"
+    <span>"Attic" if @is_marked { <Bookmark id="attic-mark"/> }</span>
     <small>
       if @met == 0 { "endless lodgers" } else { "{Int(@met).with_noun("lodger", "lodgers")} met" }
     </small>
@@ -57,6 +60,7 @@ view Storey(floor: Floor) {
   live neighbor = living_on(floor)
   live finished = game.progress.finished_round(floor)
   live has_star = game.progress.has_star(floor)
+  live is_marked = game.progress.is_half_played(:floor(floor))
   live standing = words.standing(@finished is not none, @has_star)
 
   <button
@@ -64,6 +68,7 @@ view Storey(floor: Floor) {
     class.finished={@finished is not none}
     data-floor={floor}
     aria-label="Floor {floor}, {@neighbor.name}{@standing}"
+    aria-describedby={if @is_marked { "floor-{floor}-mark" }}
     aria-current={game.is_at(:floor(floor))}
     on.click={enter(:floor(floor))}
   >
@@ -71,6 +76,7 @@ view Storey(floor: Floor) {
     <span class="name">
       <small>
         "Floor {floor}" if @has_star { <span class="star">" ★"</span> }
+        if @is_marked { <Bookmark id="floor-{floor}-mark"/> }
       </small>
       {@neighbor.name}
     </span>

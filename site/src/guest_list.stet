@@ -1,5 +1,6 @@
 // The studio's list of guests.
 import widgets/dialog
+import ./bookmark { Bookmark }
 import ./dancer { Head }
 import ./game
 import ./guests { Guest, dancer_of }
@@ -30,21 +31,23 @@ pub view GuestList() {
       <p>"None yet. Play a figure, and a guest comes to dance it."</p>
     }
     <ul class="guests">
-      for guest in @guests key guest { <Entry guest={guest}/> }
+      for place, guest in @guests key guest { <Entry guest={guest} place={place}/> }
     </ul>
   </section>
 }
 
-view Entry(guest: Guest) {
+view Entry(guest: Guest, place: Int) {
   live dancer = dancer_of(guest)
   live finished = game.progress.guests.finished_round(guest)
   live has_star = game.progress.guests.has_star(guest)
+  live is_marked = game.progress.is_half_played(:guest(guest))
   live standing = words.standing(@finished is not none, @has_star)
 
   <li>
     <button
       class="plain entry"
       aria-label="{@dancer.name}, {words.figure_spelled(guest)}{@standing}"
+      aria-describedby={if @is_marked { "guest-{place}-mark" }}
       on.click={play(guest)}
     >
       <svg class="portrait voice-0" viewBox="-25 -37 50 58" style.color={@dancer.look.skin.color}>
@@ -54,6 +57,7 @@ view Entry(guest: Guest) {
         <strong>
           {@dancer.name} if @has_star { <span class="star">" ★"</span> }
         </strong>
+        if @is_marked { <Bookmark id="guest-{place}-mark"/> }
         <small>{words.figure_spelled(guest)}</small>
       </span>
       if @finished is some(round) {

@@ -253,6 +253,13 @@ pub fn Progress.play_in(self, flat: Flat) -> Play {
   if @kept_in(flat) is some(play) and play.flat == flat { play } else { Play(flat) }
 }
 
+// Whether this flat is marked as keeping a round.
+pub fn Progress.is_half_played(self, flat: Flat) -> Bool {
+  claim result == @play_in(flat).is_half_played()
+
+  @kept_in(flat)?.flat == flat
+}
+
 // The attic opens on its half-played round, or else on the first lodger who hasn't been met.
 pub fn Progress.attic(self) -> Flat {
   claim result is :attic(visit) and (visit == @lodgers_met or @play_in(result).is_half_played())
