@@ -37,6 +37,26 @@ kbd {
   .segmented { margin-inline: auto }
 }
 
+.broom { display: none }
+
+/* An upright phone. Quick taps on one button mustn't zoom the page. */
+@media (max-width: 640px) and (orientation: portrait) {
+  .controls > .broom {
+    display: flex;
+    flex-basis: 100%;
+    gap: 8px;
+    background: none;
+  }
+
+  .broom button {
+    flex: 1;
+    min-height: 48px;
+    padding-inline: 8px;
+    background: #43307a;
+    touch-action: manipulation;
+  }
+}
+
 /* A phone held sideways. */
 @media (max-width: 940px) and (max-height: 500px) and (orientation: landscape) {
   .controls > .primary {

@@ -39,6 +39,7 @@ pub view Controls() {
   var pressed_on: Int? = none
 
   <div class="controls" on.click={focus_stage_in_place()}>
+    <BroomButtons/>
     <button
       class="primary"
       disabled={game.status != :open}
@@ -65,5 +66,18 @@ pub view Controls() {
         </button>
       }
     </div>
+  </div>
+}
+
+// On an upright phone, a long bar's tiles are too narrow for a finger. The styles show these there.
+view BroomButtons() {
+  <div class="broom" role="group" aria-label="Step and knock">
+    <button on.click={game.aim_at(game.aim - 1)}>
+      <Icon name={icons.arrow_left}/>"Step left"
+    </button>
+    <button disabled={game.status != :open} on.click={game.knock(game.aim)}>"Knock here"</button>
+    <button on.click={game.aim_at(game.aim + 1)}>
+      "Step right"<Icon name={icons.arrow_right}/>
+    </button>
   </div>
 }

@@ -1,5 +1,5 @@
 import test_tabs { BrowserTab, css, open_tab, wait }
-import ./playing { bar, go_to, knock, said }
+import ./playing { bar, beats_with, go_to, knock, said }
 
 with test_tabs
 
@@ -79,4 +79,37 @@ test "holding any command's key down does just what pressing it once does" {
     tab.key_repeat(key)
     expect tab.screen() == after_press
   }
+}
+
+test "on an upright phone, buttons step the broom and knock where it is, at any pace" {
+  set_time_limit(120s)
+  tab = open_tab("/")
+  tab.resize(390, 844)
+  tab.set_frame_rate(4)
+  tab.click(each("Still", "Slow", "Lively"))
+  go_to(tab, 10)
+  for _ in 0..9 { tab.tap("Step right") }
+  tab.tap("Knock here")
+  wait(500ms)
+  expect bar(tab) == ".A.......A.....A....A.....A....A...."
+  expect tab.texts(css(".storey[data-floor='10'] .bookmark")) == ["half-played"]
+  for box in tab.bounding_boxes(css(".socket, .commentary, .controls > button, .broom button")) {
+    expect 0.0 <= box.y and box.y + box.height <= 844.0
+  }
+
+  expect not tab.overflows_horizontally(css("html"))
+}
+
+test "the broom steps around the ends of the bar, and its buttons show only on an upright phone" {
+  tab = open_tab("/")
+  tab.resize(390, 844)
+  tab.tap("Step left")
+  expect beats_with(tab, ".preview # .free") == [1, 6]
+  tab.tap("Step right")
+  expect beats_with(tab, ".preview # .free") == [1, 2]
+  knock(tab, [1, 4])
+  expect tab.is_disabled("Knock here")
+  (width, height) = each((640, 360), (844, 390), (1280, 800))
+  tab.resize(width, height)
+  expect not tab.is_visible("Step left")
 }
