@@ -35,6 +35,10 @@ pub view Help(on.close) {
       "Every figure can fill its bar. If your knocks leave no way to finish, that's a dead end, and "
       "you take one back. Finish a floor with no dead end and no hint to earn its star."
     </p>
+    <p>
+      "In the studio, below floor 1, you can make up a figure of your own. Play brings in a guest to "
+      "dance it, and Copy link lets you send it to a friend."
+    </p>
     <shortcuts.Sheet class="keys wide-only" commands={@keys}/>
     <button class="primary" on.click={on.close()}>"Back to the broom"</button>
   </dialog.Dialog>

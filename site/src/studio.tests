@@ -131,3 +131,12 @@ test "on a phone, every beat is at least 32 pixels each way, and nothing scrolls
   expect not tab.overflows_horizontally(css("html"))
   expect not tab.bounding_box(css(".studio")).overlaps(tab.bounding_box(css("h1")))
 }
+
+test "How to play mentions the studio, and hands the focus back to it" {
+  tab = open_tab("/")
+  tab.click("Studio")
+  tab.click("How to play")
+  expect tab.has_text(css("dialog"), "In the studio, below floor 1")
+  tab.press("escape")
+  expect tab.is_focused(css("main h2"))
+}
