@@ -51,7 +51,11 @@ small {
 button:hover { background-color: #633a59 }
 button[aria-current=true] { background-color: #874563 }
 :is(.storey, .street)[aria-current=true] { box-shadow: inset 4px 0 var(--gold) }
-.name { flex: 1 }
+.name {
+  flex: 1;
+  min-width: 0;
+}
+
 .name small { white-space: nowrap }
 .star { color: var(--gold) }
 

@@ -17,6 +17,7 @@ fn GuestFinish.round(self) -> Round? { Round.filled_by(@guest, @knocks) }
 // The oldest listing comes first.
 pub type GuestBook { listings: List<Listing> = [], roses: List<GuestFinish> = [] }
   // No guest is listed twice. It's spelled out so that a save is tested against it as it's read.
+  // allow(slow-guard): it's this browser's own save, and reading a guest takes a search anyway.
   claim every later in 0..@listings.size {
     every earlier in 0..later { @listings[earlier].listed != @listings[later].listed }
   }
