@@ -49,7 +49,9 @@ view Attic() {
     aria-current={game.flat is :attic(_) and not game.is_in_studio}
     on.click={enter(game.attic)}
   >
-    <span>"Attic" if @is_marked { <Bookmark id="attic-mark"/> }</span>
+    <span>
+      "Attic" if @is_marked { <Bookmark id="attic-mark"/> }
+    </span>
     <small>
       if @met == 0 { "endless lodgers" } else { "{Int(@met).with_noun("lodger", "lodgers")} met" }
     </small>

@@ -1,5 +1,6 @@
 // A figure that's being made up in the studio, and whether it can be played.
-import ./figure { Figure }
+import ./counting { each_answer_counts }
+import ./figure { Figure, fills }
 import ./search { can_complete, completion }
 
 pub const shortest_bar = 4
@@ -75,6 +76,20 @@ pub fn verdict_on(draft: Draft) -> Verdict {
 }
 
 pub fn is_playable(draft: Draft) -> Bool { verdict_on(draft) is :playable(_) }
+
+// The studio says that a figure fills its bar exactly when it can, in 2 to 8 knocks. The one
+// exception is the ticket's own: a lone tap is asked for another, though it could fill a short bar.
+pub proof fn verdict_is_true(draft: Draft, knocks: [Int]) {
+  claim if draft.taps.size > 1 and fills(draft, knocks) and 2 <= knocks.size <= 8 {
+    verdict_on(draft) == :playable(knocks.size)
+  }
+
+  claim if verdict_on(draft) is :playable(count) {
+    2 <= count <= 8 and can_complete(draft, []) and if fills(draft, knocks) { knocks.size == count }
+  }
+
+  if fills(draft, knocks) { each_answer_counts(draft, knocks) }
+}
 
 pub data TapMove { from: Size, to: Size }
 

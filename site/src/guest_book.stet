@@ -61,7 +61,10 @@ fn GuestBook.finish_of(self, guest: Guest) -> GuestFinish? {
 
 // The round whose rose is shown beside this guest.
 pub fn GuestBook.finished_round(self, guest: Guest) -> Round? {
-  claim if result is some(round) { round.figure == guest and fills(guest, round.knocks) }
+  claim (result is not none) == (@finish_of(guest) is some(finish) and fills(guest, finish.knocks))
+  claim if result is some(round) {
+    round.figure == guest and @finish_of(guest)?.knocks == round.knocks
+  }
 
   (try @finish_of(guest)).round()
 }
@@ -83,7 +86,7 @@ pub fn GuestBook.record(edit self, guest: Guest, knocks: [Int], is_flawless: Boo
 }
 
 pub fn GuestBook.remove(edit self, guest: Guest) {
-  claim @newest_first() == (old @newest_first()).filter(other => other != guest)
+  claim @listings == (old @listings).filter(listing => listing.listed != guest)
   claim @finished_round(guest) is none and not @has_star(guest)
   claim every other: Guest { other == guest or @finish_of(other) == old @finish_of(other) }
 
@@ -94,10 +97,23 @@ pub fn GuestBook.remove(edit self, guest: Guest) {
 // What's left of the book in a damaged save. A guest that has a good finish is listed, whatever has
 // become of its listing.
 pub fn GuestBook.salvaged(listings: [Listing], finishes: [GuestFinish]) -> GuestBook {
+  claim result.roses == finishes.filter(finish => fills(finish.guest, finish.knocks))
+  claim every guest: Guest {
+    result.has(guest)
+      == (listings.any(listing => listing.listed == guest)
+        or result.roses.any(finish => finish.guest == guest))
+  }
+
   var book = GuestBook { roses: finishes.filter(finish => finish.round() is not none) }
   for guest in listings.map(listing => listing.listed) + book.roses.map(finish => finish.guest) {
     book.welcome(guest)
   }
 
   book
+}
+
+// Whether this guest has the same rose and star in both books.
+pub spec fn has_same_finish(one: GuestBook, other: GuestBook, guest: Guest) -> Bool {
+  one.finished_round(guest) == other.finished_round(guest)
+    and one.has_star(guest) == other.has_star(guest)
 }

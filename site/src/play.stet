@@ -20,6 +20,7 @@ pub type Play {
 }
   // The figure on the bar is that of whoever lives in this flat.
   claim @neighbor == neighbor_in(@flat) and @round.figure == @neighbor.round.figure
+  claim if @flat is :guest(guest) { @round.figure == guest }
   // A remark is true of the bar as it is now, and isn't left over from an earlier one.
   claim if @remark is some(:hint(beat)) {
     @round.figure.has_beat(beat) and can_complete(@round.figure, @round.knocks + [beat])

@@ -3,7 +3,7 @@ import json { Json }
 import ./drafts { Draft, first_draft }
 import ./figure { fills }
 import ./flats { Flat, is_same_flat, neighbor_in }
-import ./guest_book { GuestBook }
+import ./guest_book { GuestBook, has_same_finish }
 import ./guests { Guest }
 import ./neighbors { Floor, floors, living_on }
 import ./play { Play, is_fresh }
@@ -68,6 +68,14 @@ pub type Progress {
         and (is_starred(self, floor) or not is_starred(old self, floor))
     }
   }
+  // Nor is a guest, or its rose or star, except by Remove.
+  claim every method except [remove_guest] {
+    every guest: Guest {
+      (@guests.has(guest) or not old @guests.has(guest))
+        and (@guests.finished_round(guest) is not none or old @guests.finished_round(guest) is none)
+        and (@guests.has_star(guest) or not old @guests.has_star(guest))
+    }
+  }
 
 pub Progress is Json
 
@@ -102,6 +110,12 @@ pub fn Progress.salvaged(
 
   claim result.lodgers_met == lodgers_met and result.latest_move == latest_move and result.has_loss
   claim result.draft == draft
+  claim every guest: Guest {
+    has_same_finish(result.guests, old guests, guest)
+      and result.guests.has(guest)
+        == (old guests.has(guest)
+          or rounds.any(kept => kept.flat == :guest(guest) and could_be_left(kept)))
+  }
 
   // So a floor that has a good finish is finished, and a flat that has a good round keeps one.
   claim every floor: Floor {
@@ -115,7 +129,13 @@ pub fn Progress.salvaged(
 
   // A guest that has a good round is listed, so that there's a way back to it.
   good_rounds = rounds.filter(kept => kept.is_sound())
-  for kept in good_rounds {
+  for at, kept in good_rounds {
+    invariant every guest: Guest {
+      has_same_finish(guests, old guests, guest)
+        and guests.has(guest)
+          == (old guests.has(guest) or good_rounds[..at].any(it => it.flat == :guest(guest)))
+    }
+
     if kept.flat is :guest(guest) { guests.welcome(guest) }
   }
 
@@ -146,6 +166,13 @@ pub fn Progress.set_draft(edit self, draft: Draft) {
 // Lists the guest, if it's new. This isn't a move either.
 pub fn Progress.welcome(edit self, guest: Guest) {
   claim self == Progress { ..old self, guests: @guests } and @guests.has(guest)
+  claim every other: Guest { has_same_finish(@guests, old @guests, other) }
+  claim @guests.newest_first()
+    == if old @guests.has(guest) {
+      old @guests.newest_first()
+    } else {
+      [guest] + old @guests.newest_first()
+    }
 
   @guests.welcome(guest)
 }
@@ -159,6 +186,12 @@ pub fn Progress.remove_guest(edit self, guest: Guest) {
   claim self == Progress { ..old self, guests: @guests, rounds: @rounds }
   claim every other: Flat {
     other == :guest(guest) or @kept_in(other) == old @kept_in(other)
+  }
+
+  claim every other: Guest {
+    other == guest
+      or (has_same_finish(@guests, old @guests, other)
+        and @guests.has(other) == old @guests.has(other))
   }
 
   @guests.remove(guest)
@@ -225,7 +258,17 @@ pub fn Progress.record(edit self, play: Play) {
     @lodgers_met == old @lodgers_met
   }
 
-  claim @rounds == old @rounds and @latest_move == old @latest_move
+  // A guest's rose and star go by the same rules, and are that guest's alone.
+  claim every guest: Guest {
+    if is_full and play.flat == :guest(guest) {
+      @guests.finished_round(guest)?.knocks == play.round.knocks
+        and @guests.has_star(guest) == (play.is_flawless or old @guests.has_star(guest))
+    } else {
+      has_same_finish(@guests, old @guests, guest)
+    }
+  }
+
+  claim @rounds == old @rounds and @latest_move == old @latest_move and @draft == old @draft
 
   if play.round.status() != :complete { return }
   match play.flat {
@@ -299,7 +342,11 @@ pub fn Progress.keep(edit self, play: Play) {
     is_same_flat(other, play.flat) or @play_in(other) == old @play_in(other)
   }
 
-  claim @finishes == old @finishes and @lodgers_met == old @lodgers_met
+  claim @finishes == old @finishes and @lodgers_met == old @lodgers_met and @draft == old @draft
+  claim every guest: Guest {
+    has_same_finish(@guests, old @guests, guest)
+      and @guests.has(guest) == (old @guests.has(guest) or play.flat == :guest(guest))
+  }
 
   // Another tab may have removed the guest.
   if play.flat is :guest(guest) { @guests.welcome(guest) }
