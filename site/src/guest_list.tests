@@ -1,6 +1,8 @@
 // Removing a guest, and what that must and mustn't forget.
-import test_tabs { css, open_tab }
-import ./playing { bar, go_to, guests_listed, heading, knock, label_of, play_figure, remove_guest }
+import test_tabs { BrowserTab, css, open_blank_tab, open_tab }
+import ./playing {
+  bar, follow_hints, go_to, guests_listed, heading, knock, label_of, play_figure, remove_guest,
+}
 
 with test_tabs
 
@@ -81,4 +83,77 @@ test "Play and Remove in a tab that missed another's save don't write over it" {
   tab.reload()
   tab.click("Studio")
   expect guests_listed(tab).count(name => name.ends_with("★")) == 1
+}
+
+// A plain model of the ticket's list, which shares none of the game's code. Both bars have 4 beats.
+table Visitor | name: Str      | taps: Str | second_knock: Int {
+  pair        | "Otto Buffalo" | "1,2"     | 3
+  spaced      | "Juno Scuff"   | "1,3"     | 2
+}
+
+data Row {
+  visitor: Visitor,
+  has_rose: Bool = false,
+  has_star: Bool = false,
+  is_marked: Bool = false,
+}
+
+type Ending = one_knock | flawless | hinted
+type Step = open_link(Visitor) | play(Ending) | remove(Visitor) | change_tabs
+type Steps = List<Step> where it.size <= 6
+
+fn Row.text(self) -> Text {
+  "{@visitor.name}{if @has_star { " ★" } else { "" }}{if @is_marked { " half-played" } else { "" }}"
+}
+
+fn place_of(visitor: Visitor, edit rows: List<Row>) -> Int {
+  if rows.find_where(row => row.visitor == visitor) is some(at) { return at }
+  rows.insert(0, Row { visitor })
+  0
+}
+
+fn open_link(tab: BrowserTab, visitor: Visitor, edit rows: List<Row>) {
+  tab.visit("/?bar=4&taps={visitor.taps}")
+  tab.click("Still")
+  _ = place_of(visitor, edit rows)
+}
+
+test "the list agrees with a plain model, while two tabs play and a third removes" (steps: Steps) {
+  set_time_limit(120s)
+  studio = open_tab("/")
+  studio.click("Still")
+  studio.click("Studio")
+  var rows = List<Row>()
+  var players = [(open_blank_tab(), Visitor.pair), (open_blank_tab(), Visitor.pair)]
+  for (tab, visitor) in players { open_link(tab, visitor, edit rows) }
+
+  for step in steps {
+    (tab, playing_with) = players[0]
+    match step {
+      :change_tabs => players.swap(0, 1)
+      :open_link(visitor) => {
+        open_link(tab, visitor, edit rows)
+        players[0].1 = visitor
+      }
+      :remove(visitor) => if rows.any(row => row.visitor == visitor) {
+        remove_guest(studio, visitor.name)
+        rows.retain(row => row.visitor != visitor)
+      }
+      :play(ending) => {
+        tab.press("r")
+        knock(tab, [1])
+        if ending == :flawless { knock(tab, [playing_with.second_knock]) }
+        if ending == :hinted { follow_hints(tab) }
+        at = place_of(playing_with, edit rows)
+        rows[at].is_marked = ending == :one_knock
+        if ending != :one_knock { rows[at].has_rose = true }
+        if ending == :flawless { rows[at].has_star = true }
+      }
+    }
+
+    shown =
+      studio.texts(css(".guests .about")).map(text => text.cut_text(" taps on").0.replace(" ", ""))
+    expect shown == rows.map(row => row.text().replace(" ", ""))
+    expect studio.count(css(".guests .keepsake")) == rows.count(row => row.has_rose)
+  }
 }
