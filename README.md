@@ -11,10 +11,14 @@ There are ten floors, with longer and gappier figures as you climb, an attic wit
 
 It's written in Stet, and draws with HTML and SVG. Stet's pages are experimental, and this one has only been tried in Chromium.
 
+## An open question
+
+Should a lone tap be playable in a bar of 4 to 8 beats? It fills such a bar in 4 to 8 knocks, so the ticket's "exactly when it can" would allow it, but the ticket's first message for one tap is "Add another tap." The page follows the message, and refuses it in a link too.
+
 ## How to play
 
 - **Knock on a beat:** click it, or slide a finger to it and let go, or use ← → and Enter. Dashes show where the answer would land, and a cross where it would clash.
-- **On an upright phone,** two buttons step the broom left and right, and *Knock here* knocks where it is, at any pace.
+- **On an upright phone,** *Step left* and *Step right* move the broom, and *Knock here* knocks where it is, at any pace.
 - **Or knock in time:** press Space or *Knock now* as the light passes. The beat that counts is the one that's lit as the press begins.
 - **Z** takes back the last knock, **R** starts over, **H** gives a hint, **P** stops or starts the light, and **N** goes on once the bar is full. Holding one of these down does no more than pressing it, and the light starts again at the pace that it had.
 
@@ -67,7 +71,7 @@ A save can be damaged, and then as little is lost as can be.
 - The page then says "Some saved progress couldn't be read." That line stays, through reloads too, until a knock is answered in any tab. It doesn't come back for the same damage.
 - The next save copies the damaged text to the key `progress.unread`, and only then writes over it.
 
-There are two limits. A browser that's killed, or two tabs that save in the same instant, may lose the latest save. And while storage is full or refused, the page says so, and moves are kept only until a reload.
+There are three limits. A browser that's killed, or two tabs that save in the same instant, may lose the latest save. While storage is full or refused, the page says so, and moves are kept only until a reload. And a tab that's still running a build from before the studio takes guests and the draft for damage, and leaves them only in `progress.unread` when it saves.
 
 ## The rules, and what's proved
 
@@ -87,7 +91,7 @@ These are proved for every move in every flat, in play.stet and voices.stet.
 
 - **A round is flawless exactly when it has had no hint and no dead end since its fresh start.** Starting over is a fresh start. Taking back every knock isn't one, and nor is choosing the flat that's already open.
 - **A hint or a clash that's on show is true of the bar as it is now.** A knock that's answered, a take-back and a fresh start each clear it.
-- **The figure on the bar is that of the floor's neighbor, or of that visit's lodger.**
+- **The figure on the bar is that of the floor's neighbor, of that visit's lodger, or of that guest.**
 - **Each answer has a letter of its own,** since no bar that's offered takes more than eight knocks.
 
 These are proved for any progress that can be read from storage, however wrong it is, in progress.stet.
@@ -99,7 +103,19 @@ These are proved for any progress that can be read from storage, however wrong i
 - **Leaving never wins back a lost star,** unless the bar was full. A flat opens fresh if its latest round wasn't half-played.
 - **A saved round is picked up only if play could have made it,** so all the rules above hold for it too: no two of its answers land together, and its dead end is called just when there is one.
 - **Of the parts that are found in a damaged save, every good one is kept and every bad one is dropped,** whatever is wrong with the others. Finding them in the text is only tested.
-- **The way on always leads somewhere else.** From a floor, it leads to the next unfinished one above, or else the lowest below, and to the attic only when there's neither.
+- **The way on always leads somewhere else.** From a floor, it leads to the next unfinished one above, or else the lowest below, and to the attic only when there's neither. From a guest, it leads to no flat, which the page takes as the studio.
+- **A flat counts as marked exactly when it would open on a half-played round.**
+
+These are proved for every draft, guest and link, in drafts.stet, guests.stet, guest_book.stet, links.stet and progress.stet.
+
+- **The studio's verdict is that a figure fills its bar exactly when it can, in 2 to 8 knocks,** and has more than one tap. The number of knocks is right, and each other verdict is the first that applies. Putting them in words is only tested.
+- **No other figure can be a guest,** whether it comes from Play, a link or a save. The type of a guest rules it out, and that's checked whenever one is made or read.
+- **The move that's offered mends the figure,** and is the earliest tap's, to the earliest beat. There's none only if no such move works.
+- **Switching a beat changes only that beat, and shortening the bar drops only the taps beyond it.** Saving the draft changes nothing else.
+- **Nothing but Remove takes away a guest, or its rose or star.** Listing a guest changes no rose, star, round or count, and puts it at the top only if it's new. No guest is listed twice.
+- **A guest's rose and star are won as a floor's are,** and go to that guest alone. A move lists its guest.
+- **Remove forgets that guest's rose, star and round, and nobody else's.** It's called only after the player has agreed, which is claimed in app.stet.
+- **A link's `bar` and `taps` bring a guest exactly when they spell out its figure,** and the ones that are written for a guest bring that guest. Putting them in an address, and finding them there, is only tested.
 
 And these are proved in lodgers.stet, seeds.stet and timing.stet.
 
@@ -108,7 +124,7 @@ And these are proved in lodgers.stet, seeds.stet and timing.stet.
 
 ### Where the proofs stop
 
-- They're about the rules, and not about the handlers that call them or the views that draw them. The compiler does check that only `save_move`, in game.stet, writes to storage. That it adds to what's there, and wipes nothing, is only tested.
+- They're about the rules, and not about the handlers that call them or the views that draw them. The compiler does check that only `save`, in game.stet, writes to storage. That it adds to what's there, and wipes nothing, is only tested.
 - They take it that the calls in a claim return, and that the search doesn't run out of stack. It goes one call deeper for each knock.
 - Storage is trusted about a star that's saved beside knocks that fill the bar, about whether a kept round has had a hint or an earlier dead end, and about the count of lodgers. Someone who edits it can give themselves a star or a lodger. A kept round that's damaged counts as never saved, so its star is within reach again.
 - They don't say that the browser keeps what's saved. See the limits under *What's kept*.
@@ -124,10 +140,14 @@ And these are proved in lodgers.stet, seeds.stet and timing.stet.
 - The pointer and touch, that the browser's frames drive the light, and that a knock in time falls on the lit beat. Every floor is played in time at the lively pace, with 200 ms to react.
 - Saving, reloading, two tabs at once, and storage that's full.
 - That the parts of a damaged save are found, that its text is set aside, and when the line about it shows. One save is cut short, and has a character lost, changed or added, at every position.
+- That the studio's controls edit the draft, and that it shows the verdict, the move and the list. Random play, links and Remove in three tabs are compared with a plain model, in guest_list.tests.
+- That a figure's guest keeps its name and looks. One is written out in guests.tests, so that a change to the lists of names is noticed.
+- Copying a link, showing it when copying is refused, that it acts once, and that a bad one saves nothing.
+- That the half-played marks show, and at 390 by 844, the broom's buttons and the size of the studio's beats.
 - That each neighbor's figure is longer and gappier than the last. That it fills its bar in eight knocks or fewer is checked by the build.
 - That lodgers differ. No two of the first thousand are the same, though a name or a figure can come again.
 
-The search is also compared with trying every set of knocks, for every figure in a bar of up to 8 beats. How the scenery looks was only checked by eye, and the labels for screen readers haven't been tried with one.
+The search is also compared with trying every set of knocks, for every figure in a bar of up to 8 beats, and so are the studio's verdict and its move, up to 12. How the scenery looks was only checked by eye, and the labels for screen readers haven't been tried with one.
 
 ## The code
 
@@ -135,12 +155,13 @@ Everything is in site/src, with each file's tests and styles beside it.
 
 | Part | Files |
 |-|-|
-| The rules | figure, search, counting, round, play, progress |
-| The cast | flats, neighbors, lodgers, seeds, looks, voices |
+| The rules | figure, search, counting, round, play, progress, drafts, guest_book, links |
+| The cast | flats, neighbors, lodgers, seeds, guests, looks, voices |
 | Geometry, time and wording | layout, timing, choreography, ring, words |
 | State | game, saves, tempo |
-| The page | app, billing, commentary, controls, building, help |
+| The page | app, billing, commentary, controls, building, help, notices, bookmark |
+| The studio | studio, guest_list, sharing |
 | The stage | stage, rooms, bar, plaster, troupe, dancer, sweeper |
 | The party | party, roof, rose |
 
-The page uses Stet's look, icons, dialog, shortcuts and list_keys. It leaves extra/undo, because a round's list of knocks is already its history, and taking one back is covered by the round's claims. It leaves toasts and tooltips too, since what the game says has to stay in view beside the bar, and every button has its words on it.
+The page uses Stet's look, icons, dialog, shortcuts and list_keys, and a toast to say that a link was copied. It leaves extra/undo, because a round's list of knocks is already its history, and taking one back is covered by the round's claims. It leaves tooltips too, and uses no toast for what the game says, since that has to stay in view beside the bar, and every button but the slider's − and + has its words on it. The guests are a list of buttons in a fixed order, with no columns to sort or filter, so it leaves extra/data_table.
