@@ -13,13 +13,14 @@ It's written in Stet, and draws with HTML and SVG. Stet's pages are experimental
 
 ## An open question
 
-Should a lone tap be playable in a bar of 4 to 8 beats? It fills such a bar in 4 to 8 knocks, so the ticket's "exactly when it can" would allow it, but the ticket's first message for one tap is "Add another tap." The page follows the message, and refuses it in a link too.
+Should a nudge out of a dead end win the star back? The ticket says that the round goes on "as if I had knocked there in the first place", but doesn't name the rule that a star needs a round with no dead end. The page keeps that rule, so the dead end is lifted and the star stays lost. Otherwise one could nudge along the bar until no dead end was called, and get a hint for free.
 
 ## How to play
 
 - **Knock on a beat:** click it, or slide a finger to it and let go, or use ← → and Enter. Dashes show where the answer would land, and a cross where it would clash.
 - **On an upright phone,** *Step left* and *Step right* move the broom, and *Knock here* knocks where it is, at any pace.
 - **Or knock in time:** press Space or *Knock now* as the light passes. The beat that counts is the one that's lit as the press begins.
+- **One beat off?** *Earlier* and *Later*, or **E** and **L**, nudge the latest knock by a beat, wrapping around the bar. Holding a key down nudges once.
 - **Z** takes back the last knock, **R** starts over, **H** gives a hint, **P** stops or starts the light, and **N** goes on once the bar is full. Holding one of these down does no more than pressing it, and the light starts again at the pace that it had.
 
 Where the brief is silent, the page decides as follows.
@@ -27,17 +28,27 @@ Where the brief is silent, the page decides as follows.
 - The brief's "later neighbors" are the ten floors. Lodgers are visitors, and come in no order of difficulty.
 - A figure's first tap falls on the beat that was knocked.
 - A knock whose answer would land with another is refused, and costs nothing.
-- An answer repeats forever in play, and never stops or moves. The only way to be rid of one is to rewind the game, by taking back the latest knock or starting over.
-- A dead end is called as soon as there is one, and no more knocks are taken until you rewind.
+- An answer repeats forever in play, and never stops. Only the latest can be moved, by a nudge. The only way to be rid of one is to rewind the game, by taking back the latest knock or starting over.
+- A dead end is called as soon as there is one, and no more knocks are taken until you rewind or nudge out of it.
 - Every floor is open from the start. Finishing one from a fresh start with no dead end and no hint earns its star. Hints, then Start over and a clean round, earn it too, since learning a figure is fair.
 - If the device asks for reduced motion, the pace starts at *Still*. There's no light then, and Space knocks where the broom is.
 - On a phone held sideways, the bar, the message and the buttons share the first screen, and so do the rose and the way on. The rooms are cropped and the party is scaled down, but the tiles keep their width. The title, *How to play* and the floors are below, and the line about the neighbor is left out.
+
+## Nudging
+
+Earlier and Later are offered whenever there's a knock and the bar isn't full, in any flat and at any pace. On a phone, upright or sideways, they share the first screen with the bar and the message.
+
+- The answer keeps its letter and color, and the broom goes to the new beat. The beats that it's leaving aren't in its way. Take back removes the nudged knock, and the one before it is then the latest.
+- If another answer is in the way, the bar and the broom stay as they are, and the page says "No room to nudge it there." At a dead end, it goes on to call the dead end too.
+- A nudge costs the star only if it makes a dead end, and never wins one back.
+- It isn't a new knock, so the line about a damaged save or a bad link stays.
 
 ## The studio, guests and links
 
 The studio is below floor 1. Its draft is a bar of 4 to 36 beats, with a tap on beat 1 and any others that you switch on. It starts as 12 beats with one tap. Shortening the bar drops the taps beyond it, and the slider does so only when it's let go.
 
 - The studio says the first of these that applies: there's only one tap, the taps can't share the beats evenly, it wouldn't take 2 to 8 knocks, no knocks can fill the bar, or the figure fills it. Only the last offers Play, and it never shows which knocks.
+- A lone tap is refused, in a link too, even though it would fill a bar of 4 to 8 beats.
 - If no knocks can fill the bar, it offers to move one tap other than the first to an empty beat: the earliest tap that mends the figure, to the earliest beat. Otherwise it says that moving one won't.
 - Play brings in a guest. The same bar and taps are always the same guest, with the same name and looks, though two guests may share a name. Editing the draft never changes one.
 - A guest plays as a floor does, with its own rose, star and half-played round. It counts as neither a floor nor a lodger, even with a floor's figure, and its way on leads to the studio.
@@ -56,10 +67,10 @@ With a guest, *Copy link* copies the page's address, ending like `?bar=18&taps=1
 
 The browser keeps the latest rose and the star of each floor and guest, the number of lodgers met, the list of guests, the draft, and each flat's half-played round. Here each guest counts as a flat.
 
-- A round is half-played if its bar isn't full, and it has a knock or has lost its star. It comes back after a visit elsewhere or a reload, with its knocks in order, any dead end, and its star within reach or lost. The broom is at the last knock. A hint's or a clash's message doesn't come back. The building and the studio's list mark each flat that keeps one.
+- A round is half-played if its bar isn't full, and it has a knock or has lost its star. It comes back after a visit elsewhere or a reload, with its knocks in order, any dead end, and its star within reach or lost. The broom is at the last knock. The message of a hint, a clash or a refused nudge doesn't come back. The building and the studio's list mark each flat that keeps one.
 - So leaving a half-played round isn't a fresh start, and Start over is. A floor that was left with its bar full opens empty and fresh.
 - The attic keeps one round, with its lodger, and opens on it, by its own button or by the way on. Otherwise it opens on the first lodger who hasn't been met. From a lodger's full bar, both always lead to another lodger.
-- A move is an answered knock, a hint, or a Take back or Start over that changes the round. Choosing a flat isn't one, and nor is a refused knock, editing the draft, Play or Remove.
+- A move is an answered knock, a hint, or a nudge, Take back or Start over that changes the round. Choosing a flat isn't one, and nor is a refused knock or nudge, editing the draft, Play or Remove.
 - A reload opens the flat of the latest move, if that round is half-played. Otherwise it opens the lowest unfinished floor, or the attic if there's none.
 - With two tabs, neither changes the bar that the other is showing. In one flat, the round with the latest move is the one kept. Choosing the floor that's already open changes nothing, and nor does choosing the attic from a half-played round there. The tabs share one draft.
 
