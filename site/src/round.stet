@@ -5,8 +5,13 @@ import ./search { can_come_first, can_complete, completion }
 
 pub type Status = open | dead_end | complete
 
-// What came of a knock. After a clash, or once the round has stopped, nothing has changed.
+// What came of a knock or a nudge. Unless it was answered, nothing has changed.
 pub type Reply = answered | clash | stopped
+
+pub table Nudge | step: Int {
+  earlier       | -1
+  later         | 1
+}
 
 pub type Round { pub readonly figure: Figure, pub readonly knocks: List<Int> }
   // The figure can fill its bar exactly.
@@ -95,6 +100,45 @@ pub fn Round.knock(edit self, beat: Int) -> Reply {
   if @status() != :open { return :stopped }
   if not @figure.has_room(@knocks, beat) { return :clash }
   @knocks.push(beat)
+  :answered
+}
+
+pub fn Round.can_nudge(self) -> Bool {
+  claim result == (@knocks.size > 0 and not fills(@figure, @knocks))
+
+  not @knocks.is_empty() and @figure.first_gap(@knocks) is not none
+}
+
+// The round's knocks, with the latest moved by one beat around the bar.
+pub spec fn nudged(round: Round, way: Nudge) -> [Int] {
+  latest = round.knocks.last() else return []
+  last_beat = round.figure.beats - 1
+  moved = match way {
+    :earlier => if latest == 0 { last_beat } else { latest - 1 }
+    :later => if latest == last_beat { 0 } else { latest + 1 }
+  }
+
+  round.knocks[..round.knocks.size - 1] + [moved]
+}
+
+// Unlike a knock, a nudge can be made at a dead end.
+pub fn Round.nudge(edit self, way: Nudge) -> Reply {
+  claim (result == :stopped) == (not old @can_nudge())
+  claim if result != :stopped {
+    (result == :answered) == interlocks(@figure, nudged(old self, way))
+  }
+
+  claim if result == :answered { @knocks == nudged(old self, way) } else { self == old self }
+
+  // Whatever comes of it, no knock is added or lost, no other moves, and the figure is the same.
+  claim @figure == old @figure and @knocks.size == old @knocks.size
+  claim every voice in 0..@knocks.size - 1 { @knocks[voice] == (old @knocks)[voice] }
+
+  if not @can_nudge() { return :stopped }
+  latest = @knocks.size - 1
+  beat = (@knocks[latest] + way.step).floor_mod(@figure.beats)
+  if not @figure.has_room(@knocks[..latest], beat) { return :clash }
+  @knocks[latest] = beat
   :answered
 }
 

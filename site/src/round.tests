@@ -60,3 +60,21 @@ test "each answer comes round again on every lap" (lap: u16) {
   tappers = List.filled_by(8, beat => round.tapper(Size(lap) * 8 + beat))
   expect tappers == [1, 0, 1, none, none, none, none, 0]
 }
+
+test "a nudge moves the latest knock around the bar, even onto a beat that it's leaving" {
+  var round = round_of(8, "xx", [3, 7])
+  expect round.nudge(:later) == :answered
+  expect round.knocks == [3, 0] and round.status() == :dead_end
+  expect round.nudge(:earlier) == :answered
+  expect round.knocks == [3, 7] and round.status() == :open
+}
+
+test "a nudge is refused if another answer is in the way, or the bar is empty or full" {
+  way = each(Nudge.all)
+  var blocked = round_of(8, "x.x", [0, 1])
+  expect blocked.nudge(way) == :clash and blocked.knocks == [0, 1]
+  var empty = round_of(4, "xx", [])
+  expect empty.nudge(way) == :stopped and empty.knocks.is_empty()
+  var full = round_of(4, "xx", [0, 2])
+  expect full.nudge(way) == :stopped and full.knocks == [0, 2]
+}
