@@ -5,7 +5,10 @@ import ./studio { focus_place }
 import ./words
 
 pub view Commentary() {
-  <div class="commentary is-{game.status.name}" class.clash={game.remark is some(:clash(_))}>
+  <div
+    class="commentary is-{game.status.name}"
+    class.clash={game.remark is some(:clash(_) | :no_room(_))}
+  >
     <p role="status">
       {words.commentary(game.round, game.remark, game.neighbor.name)}
       if game.status == :complete { {words.praise(game.flat, game.is_flawless, game.progress)} }

@@ -7,9 +7,11 @@ import ./studio { focus_place }
 import ./tempo
 import ./timing { Pace }
 
-pub type Command = take_back | start_over | hint | pause | move_on
+pub type Command = earlier | later | take_back | start_over | hint | pause | move_on
 
 pub const commands: List<shortcuts.Command<Command>> = [
+  shortcuts.Command { id: Command.earlier, label: "Nudge the last knock earlier", keys: "e" },
+  shortcuts.Command { id: Command.later, label: "Nudge the last knock later", keys: "l" },
   shortcuts.Command { id: Command.take_back, label: "Take back the last knock", keys: "z" },
   shortcuts.Command { id: Command.start_over, label: "Start over", keys: "r" },
   shortcuts.Command { id: Command.hint, label: "Ask for a hint", keys: "h" },
@@ -19,6 +21,8 @@ pub const commands: List<shortcuts.Command<Command>> = [
 
 pub fn run(command: Command) {
   match command {
+    :earlier => game.nudge(:earlier)
+    :later => game.nudge(:later)
     :take_back => game.take_back()
     :start_over => game.start_over()
     :hint => game.ask_for_hint()

@@ -4,6 +4,7 @@ import ./drafts { Draft }
 import ./flats { Flat }
 import ./guests { Guest }
 import ./progress { Progress }
+import ./round { Nudge }
 import ./saves { read_whole, salvage }
 
 // Both slots read the same text, and only the first writes it. It refuses a save with any damage,
@@ -90,6 +91,12 @@ pub fn knock(beat: Int) {
   if reply != :answered { return }
   @has_bad_link = false
   save_move(dismisses_loss: @progress.has_loss)
+}
+
+pub fn nudge(way: Nudge) {
+  if @current.nudge(way) != :answered { return }
+  aim_at(@round.knocks.last() else panic("a nudge loses no knock"))
+  save_move()
 }
 
 pub fn take_back() {

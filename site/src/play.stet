@@ -3,12 +3,12 @@ import ./counting { each_answer_counts }
 import ./figure { fills, interlocks }
 import ./flats { Flat, neighbor_in }
 import ./neighbors { Neighbor }
-import ./round { Reply, Round, can_be_played }
+import ./round { Nudge, Reply, Round, can_be_played, nudged }
 import ./search { can_complete }
 import ./voices { letter_of, letters_differ, voice_count }
 
 // Something to say about the player's latest move, until they make another.
-pub type Remark = clash(knock: Int) | hint(beat: Int)
+pub type Remark = clash(knock: Int) | hint(beat: Int) | no_room(Nudge)
 
 pub type Play {
   pub readonly flat: Flat,
@@ -27,6 +27,9 @@ pub type Play {
   }
   claim if @remark is some(:clash(knock)) {
     @round.figure.has_beat(knock) and not interlocks(@round.figure, @round.knocks + [knock])
+  }
+  claim if @remark is some(:no_room(way)) {
+    @round.can_nudge() and not interlocks(@round.figure, nudged(@round, way))
   }
   // A dead end or a hint costs the star, and only a fresh start brings it back within reach.
   claim if @is_flawless {
@@ -105,6 +108,31 @@ pub fn Play.knock(edit self, beat: Int) -> Reply {
   match reply {
     :answered => @remark = none
     :clash => @remark = :clash(beat)
+    :stopped => return reply
+  }
+
+  if @round.status() == :dead_end { @is_flawless = false }
+  reply
+}
+
+pub fn Play.nudge(edit self, way: Nudge) -> Reply {
+  claim @flat == old @flat
+  claim (result == :stopped) == (not old @round.can_nudge())
+  claim (result == :clash)
+    == (old @round.can_nudge() and not interlocks(@round.figure, nudged(old @round, way)))
+  claim match result {
+    :answered => @round.knocks == nudged(old @round, way) and @remark is none
+    :clash => self == Play { ..old self, remark: some(:no_room(way)) }
+    :stopped => self == old self
+  }
+
+  // Nudging out of a dead end doesn't win the star back, any more than taking back does.
+  claim @is_flawless == (old @is_flawless and @round.status() != :dead_end)
+
+  reply = @round.nudge(way)
+  match reply {
+    :answered => @remark = none
+    :clash => @remark = :no_room(way)
     :stopped => return reply
   }
 

@@ -6,10 +6,14 @@ import ./play { Remark }
 import ./progress { Progress }
 import ./round { Round }
 
+const no_room = "No room to nudge it there."
+
 pub fn commentary(round: Round, remark: Remark?, name: Str) -> Text {
   match (round.status(), remark) {
     (:complete, _) => "Every beat, once. The whole building is dancing!"
-    (:dead_end, _) => "Dead end: {dead_end_reason(round)}. Take back the last knock."
+    (:dead_end, some(:no_room(_))) => "{no_room} {dead_end_called(round)}"
+    (:dead_end, _) => dead_end_called(round)
+    (:open, some(:no_room(_))) => no_room
     (:open, some(:clash(knock))) => clash_reason(round, knock)
     (:open, some(:hint(beat))) => "{name} whispers: try beat {beat + 1}."
     (:open, none) if round.knocks.is_empty() =>
@@ -34,6 +38,10 @@ fn tally(round: Round) -> Text {
 fn clash_reason(round: Round, knock: Int) -> Text {
   if round.knocks.has(knock) { return "You've already knocked on beat {knock + 1}." }
   "Two dancers would land together on {beats_named(round.clashes(knock))}. Try another beat."
+}
+
+fn dead_end_called(round: Round) -> Text {
+  "Dead end: {dead_end_reason(round)}. Take back the last knock."
 }
 
 fn dead_end_reason(round: Round) -> Text {
