@@ -5,6 +5,9 @@
   align-items: center;
 }
 
+/* Quick taps on one button mustn't zoom the page. */
+button { touch-action: manipulation }
+
 .controls > button { min-height: 44px }
 .controls > :not(.primary, .urged) { background: #2c2650 }
 .controls > button:not(.primary, .urged):enabled:hover { background: #3b3468 }
@@ -25,21 +28,24 @@ kbd {
 
 @media (max-width: 640px) {
   .controls > button {
-    flex: 1;
+    flex: 1 25%;
     padding-inline: 8px;
   }
 
+  /* Earlier and Later share its row, so that they push nothing off the screen. */
   .controls > .primary {
-    flex-basis: 100%;
-    min-height: 52px;
+    flex-basis: 40%;
+    min-width: 0;
   }
+
+  .controls > :is(.primary, .nudge) { min-height: 52px }
 
   .segmented { margin-inline: auto }
 }
 
 .broom { display: none }
 
-/* An upright phone. Quick taps on one button mustn't zoom the page. */
+/* An upright phone. */
 @media (max-width: 640px) and (orientation: portrait) {
   .controls > .broom {
     display: flex;
@@ -53,7 +59,6 @@ kbd {
     min-height: 48px;
     padding-inline: 8px;
     background: #43307a;
-    touch-action: manipulation;
   }
 }
 
@@ -62,8 +67,15 @@ kbd {
   .controls > .primary {
     flex-basis: auto;
     min-width: 0;
-    min-height: 44px;
   }
 
+  .controls > :is(.primary, .nudge) { min-height: 44px }
   .controls > button { flex: 1 0 auto }
+}
+
+/* A narrow one has room for all the buttons in one row only if they have just their words. */
+@media (max-width: 840px) and (max-height: 500px) and (orientation: landscape) {
+  .controls { gap: 6px }
+  .controls > button { padding-inline: 6px }
+  button :global(svg), kbd { display: none }
 }

@@ -38,6 +38,7 @@ pub fn run(command: Command) {
 // same button again.
 pub view Controls() {
   live is_empty = game.round.knocks.is_empty()
+  live can_nudge = game.round.can_nudge()
 
   // A click comes as the button is let go, and by then the light may have left the beat.
   var pressed_on: Int? = none
@@ -53,6 +54,12 @@ pub view Controls() {
     >
       "Knock now"
       <kbd class="wide-only" aria-hidden="true">"Space"</kbd>
+    </button>
+    <button class="nudge" disabled={not @can_nudge} on.click={run(:earlier)}>
+      <Icon name={icons.chevron_left}/>"Earlier"
+    </button>
+    <button class="nudge" disabled={not @can_nudge} on.click={run(:later)}>
+      "Later"<Icon name={icons.chevron_right}/>
     </button>
     <button class.urged={game.status == :dead_end} disabled={@is_empty} on.click={run(:take_back)}>
       <Icon name={icons.undo_2}/>"Take back"

@@ -1,10 +1,33 @@
 // Nudging the latest knock by a beat.
 import test_tabs { BrowserTab, css, open_tab }
-import ./playing { aim, bar, beats_with, go_to, heading, knock, label_of, said }
+import ./playing {
+  aim, bar, beats_with, go_to, heading, knock, label_of, play_figure, said, visit_guest,
+}
 
 with test_tabs
 
 fn broom(tab: BrowserTab) -> Text { tab.texts(css(".aim")).join("") }
+
+fn offered(tab: BrowserTab) -> List<Text> { tab.texts(css("button.nudge:enabled")) }
+
+test "a nudge is offered between the first knock and the full bar, and doesn't cost the star" {
+  tab = open_tab("/")
+  expect offered(tab).is_empty()
+  for key in ["e", "l"] {
+    tab.press(key)
+    expect bar(tab) == "......" and broom(tab) == "1" and said(tab).starts_with("Knock on any beat")
+  }
+
+  expect tab.stored_keys(:local).is_empty()
+  knock(tab, [1])
+  expect offered(tab) == ["Earlier", "Later"]
+  tab.click("Later")
+  expect bar(tab) == ".AA..." and broom(tab) == "2"
+  knock(tab, [4, 6])
+  expect bar(tab) == "CAABBC" and offered(tab).is_empty()
+  expect said(tab) == "Every beat, once. The whole building is dancing! That earns a star."
+  expect label_of(tab, 1) == "Floor 1, Little Pip, starred"
+}
 
 test "a nudge wraps around the bar at any pace, and a key that's held down nudges once" {
   tab = open_tab("/")
@@ -29,6 +52,20 @@ test "a nudge starts from the knock and not the broom, and the answer keeps its 
   expect bar(tab) == "A.A..B.B...." and broom(tab) == "6"
   expect beats_with(tab, ".tile# .voice-1") == [6, 8]
     and beats_with(tab, ".puff.voice-1#") == [6, 8]
+}
+
+test "a nudge is refused if another answer is in the way" {
+  tab = open_tab("/")
+  go_to(tab, 2)
+  knock(tab, [1, 2])
+  for button in ["Later", "Earlier"] {
+    tab.click(button)
+    expect bar(tab) == "ABAB........" and broom(tab) == "2"
+    expect said(tab) == "No room to nudge it there."
+  }
+
+  tab.reload()
+  expect bar(tab) == "ABAB........" and said(tab) == "4 of 12 beats filled. 4 knocks to go."
 }
 
 test "a refused nudge leaves the broom alone, and doesn't replace another tab's round" {
@@ -77,4 +114,56 @@ test "a nudge in the attic clears a hint, and is kept" {
   expect said(tab) == "4 of 32 beats filled. 7 knocks to go."
   tab.reload()
   expect heading(tab) == "Young Odile Lodger 1" and bar(tab) == ".A...A........A...A............."
+}
+
+test "Take back removes a guest's nudged knock, and the keys do nothing in the studio" {
+  tab = open_tab("/")
+  play_figure(tab, 8, [1, 5])
+  knock(tab, [1, 2])
+  tab.click("Later")
+  expect bar(tab) == "A.B.A.B."
+  tab.click("Take back")
+  expect bar(tab) == "A...A..."
+  tab.click("Earlier")
+  expect bar(tab) == "...A...A"
+  tab.click("Studio")
+  tab.press("l")
+  visit_guest(tab, "Yara Toe")
+  expect bar(tab) == "...A...A" and broom(tab) == "8"
+}
+
+test "a nudge is a move, so a reload opens its flat" {
+  tab = open_tab("/")
+  go_to(tab, 4)
+  knock(tab, [13])
+  go_to(tab, 1)
+  knock(tab, [1])
+  go_to(tab, 4)
+  tab.click("Later")
+  tab.reload()
+  expect heading(tab) == "Dolores Floor 4" and bar(tab) == "AA..A........A.." and broom(tab) == "14"
+  go_to(tab, 1)
+  expect bar(tab) == "AA...."
+}
+
+fn expect_on_screen(tab: BrowserTab, height: Int) {
+  for box in tab.bounding_boxes(css(".socket, .commentary, .nudge")) {
+    expect 0.0 <= box.y and box.y + box.height <= F64(height)
+  }
+
+  expect tab.bounding_boxes(css(".nudge")).all(box => box.width >= 44.0 and box.height >= 44.0)
+  expect not tab.overflows_horizontally(css("html"))
+}
+
+test "on a phone, both buttons share the screen with the bar and the message" {
+  (width, height) = each((390, 844), (640, 360))
+  tab = open_tab("/")
+  tab.resize(width, height)
+  tab.set_frame_rate(4)
+  go_to(tab, 10)
+  knock(tab, [11])
+  expect_on_screen(tab, height)
+  tab.tap("Earlier")
+  expect bar(tab) == ".A.......A.....A....A.....A....A...."
+  expect_on_screen(tab, height)
 }

@@ -37,7 +37,7 @@ test "a dead end's message and the buttons are on the screen with the bar" {
   knock(tab, [1, 4])
   wait(500ms)
   expect said(tab).starts_with("Dead end")
-  expect tab.count(css(".socket")) == 24 and tab.count(css(".controls > button")) == 4
+  expect tab.count(css(".socket")) == 24 and tab.count(css(".controls > button")) == 6
   expect_in_view(tab, window, ".socket")
 }
 
