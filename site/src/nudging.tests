@@ -1,7 +1,8 @@
 // Nudging the latest knock by a beat.
 import test_tabs { BrowserTab, css, open_tab }
 import ./playing {
-  aim, bar, beats_with, go_to, heading, knock, label_of, play_figure, said, visit_guest,
+  aim, bar, beats_with, follow_hints, go_to, heading, knock, label_of, play_figure, said,
+  visit_guest,
 }
 
 with test_tabs
@@ -156,7 +157,7 @@ fn expect_on_screen(tab: BrowserTab, height: Int) {
 }
 
 test "on a phone, both buttons share the screen with the bar and the message" {
-  (width, height) = each((390, 844), (640, 360))
+  (width, height) = each((390, 844), (640, 360), (375, 667), (360, 640))
   tab = open_tab("/")
   tab.resize(width, height)
   tab.set_frame_rate(4)
@@ -166,4 +167,26 @@ test "on a phone, both buttons share the screen with the bar and the message" {
   tab.tap("Earlier")
   expect bar(tab) == ".A.......A.....A....A.....A....A...."
   expect_on_screen(tab, height)
+}
+
+test "a short upright phone has room for a guest's heading and a long message, and for the rose" {
+  set_time_limit(120s)
+  (width, height) = each((320, 568), (375, 550), (390, 664))
+  tab = open_tab("/?bar=18&taps=1,5,9")
+  tab.resize(width, height)
+  tab.press("p")
+  knock(tab, [1, 2, 4])
+  tab.press("l")
+  expect said(tab).starts_with("No room to nudge it there. Dead end")
+  expect tab.bounding_box(css("h1")).y >= 0.0
+  expect_on_screen(tab, height)
+
+  tab.press("z")
+  follow_hints(tab)
+  stage = tab.bounding_box(css(".stage"))
+  beads = tab.bounding_boxes(css(".bead"))
+  expect beads.size == 18
+  for bead in beads {
+    expect stage.y <= bead.y and bead.y + bead.height <= stage.y + stage.height
+  }
 }

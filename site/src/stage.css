@@ -33,6 +33,20 @@ svg {
   .stage:focus-visible { outline-offset: 0 }
 }
 
+/* On a short upright phone, the rooms are cropped and the party is scaled down. That leaves room
+   for the headings above, and for the message and two rows of buttons below. */
+@media (max-width: 640px) and (orientation: portrait) {
+  .stage {
+    display: flex;
+    flex-direction: column;
+    justify-content: center;
+    max-height: max(160px, 100svh - 380px);
+  }
+
+  svg { flex: none }
+  .is-full svg { max-height: inherit }
+}
+
 /* On a phone held sideways, a stage that's short of room loses its top and bottom, and never width. */
 @media (max-width: 940px) and (max-height: 500px) and (orientation: landscape) {
   .stage {

@@ -82,6 +82,7 @@ pub view Stage() {
   <div
     id={stage_id}
     class="stage"
+    class.is-full={game.status == :complete}
     role="slider"
     tabindex="0"
     autofocus
