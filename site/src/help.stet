@@ -32,6 +32,9 @@ pub view Help(on.close) {
       "Knock now as the light passes."
     </p>
     <p>
+      "One beat off? Earlier and Later, or the keys E and L, nudge your last knock by a beat."
+    </p>
+    <p>
       "Every figure can fill its bar. If your knocks leave no way to finish, that's a dead end, and "
       "you take one back. Finish a floor with no dead end and no hint to earn its star."
     </p>

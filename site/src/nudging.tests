@@ -190,3 +190,12 @@ test "a short upright phone has room for a guest's heading and a long message, a
     expect stage.y <= bead.y and bead.y + bead.height <= stage.y + stage.height
   }
 }
+
+test "How to play lists both keys, and names the buttons on a phone too" {
+  tab = open_tab("/")
+  tab.click("How to play")
+  for way in ["earlier", "later"] { expect tab.is_visible("Nudge the last knock {way}") }
+
+  tab.resize(390, 844)
+  expect tab.screen().contains("Earlier and Later, or the keys E and L")
+}
