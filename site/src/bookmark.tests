@@ -49,3 +49,11 @@ test "each guest has its own mark, which a floor with the same figure doesn't sh
   tab.click("Back to the studio")
   expect marked(tab) == ["Femi Riff", "Finch"]
 }
+
+test "in the studio's list, the mark stands clear of the guest's name" {
+  tab = open_tab("/?bar=8&taps=1,5")
+  knock(tab, [1])
+  tab.click("Studio")
+  (name, mark) = (tab.bounding_box(css(".guests strong")), tab.bounding_box(css(".bookmark")))
+  expect mark.x - (name.x + name.width) >= 8.0
+}

@@ -48,6 +48,7 @@ li {
 }
 
 .about { flex: 1 }
+.about .mark { margin-inline-start: 10px }
 .star { color: var(--gold) }
 
 small {

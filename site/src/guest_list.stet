@@ -57,7 +57,7 @@ view Entry(guest: Guest, place: Int) {
         <strong>
           {@dancer.name} if @has_star { <span class="star">" ★"</span> }
         </strong>
-        if @is_marked { <Bookmark id="guest-{place}-mark"/> }
+        if @is_marked { <Bookmark id="guest-{place}-mark" class="mark"/> }
         <small>{words.figure_spelled(guest)}</small>
       </span>
       if @finished is some(round) {
