@@ -50,6 +50,7 @@ test "a link that can't be played says so, and saves nothing" with test_tabs {
   query = each(
     "bar=12&taps=1,2,4",
     "bar=18&taps=1,2",
+    "bar=6&taps=1",
     "bar=40&taps=1,2,3,4,5",
     "bar=12&taps=2,3",
     "bar=12&taps=1,3,3",
