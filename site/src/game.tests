@@ -15,7 +15,7 @@ fn taps_in(home: Home) -> List<Int> {
 type Beat = Int where 0 <= it < 12
 
 // Knocks at random would seldom fill a bar, so `finish` makes the right ones, with no hint.
-type Move = knock_on(Beat) | undo | restart | hint | enter(Home) | reload | finish
+type Move = knock_on(Beat) | earlier | later | undo | restart | hint | enter(Home) | reload | finish
 type Moves = List<Move> where it.size <= 10
 
 data Model {
@@ -23,7 +23,7 @@ data Model {
   knocks: List<Int> = [],
   // The hints and dead ends since the fresh start.
   slips: Int = 0,
-  // Words from the hint or the clash that's on show.
+  // Words from the hint or the refusal that's on show.
   remark: Text? = none,
   // Each floor that has been finished, and the slips that it took.
   finishes: List<(Home, Int)> = [],
@@ -85,9 +85,36 @@ fn Model.knock_on(edit self, tab: BrowserTab, beat: Int) {
   @note_move()
 }
 
+fn Model.can_nudge(self) -> Bool { @knocks.size > 0 and not @is_full() }
+
+fn Model.nudge_by(edit self, tab: BrowserTab, key: Str, shift: Int) {
+  broom = tab.texts(css(".aim"))
+  stored = tab.stored(:local, "progress")
+  tab.press(key)
+  if @can_nudge() {
+    var moved = @knocks
+    beat = ((moved.pop() else panic("there's a knock")) + shift + @home.beats) % @home.beats
+    moved.push(beat)
+    if fits(@home, moved) {
+      expect tab.texts(css(".aim")) == ["{beat + 1}"]
+      @knocks = moved
+      @remark = none
+      if @is_stuck() { @slips += 1 }
+      return @note_move()
+    }
+
+    expect tab.texts(css(".aim")) == broom
+    @remark = "No room to nudge it there."
+  }
+
+  expect tab.stored(:local, "progress") == stored
+}
+
 fn Model.make(edit self, tab: BrowserTab, move: Move) {
   match move {
     :knock_on(beat) => @knock_on(tab, beat % @home.beats)
+    :earlier => @nudge_by(tab, "e", -1)
+    :later => @nudge_by(tab, "l", 1)
     :undo => {
       tab.press("z")
       if @knocks.pop() is not none { @note_move() }
@@ -140,6 +167,7 @@ fn Model.expect_shown(self, tab: BrowserTab) {
 
   line = said(tab)
   expect line.contains(@words())
+  expect line.contains("No room") == @words().contains("No room")
   expect line.contains("star") == (@is_full() and @slips == 0)
 }
 
@@ -150,6 +178,7 @@ fn letter_or_dot(mark: Text) -> Text {
 
 fn Model.words(self) -> Text {
   if @is_full() { return "Every beat, once." }
+  if @is_stuck() and @remark is some(refusal) { return "{refusal} Dead end" }
   if @is_stuck() { return "Dead end" }
   if @remark is some(remark) { return remark }
   if @knocks.is_empty() { return "Knock on any beat" }
@@ -160,6 +189,7 @@ fn Model.words(self) -> Text {
 fn Model.expect_offered(self, tab: BrowserTab) {
   is_open = not @is_full() and not @is_stuck()
   expect tab.is_enabled("Knock now") == is_open and tab.is_enabled("Hint") == is_open
+  expect tab.is_enabled("Earlier") == @can_nudge() and tab.is_enabled("Later") == @can_nudge()
   expect tab.is_enabled("Take back") == (@knocks.size > 0)
   expect tab.is_enabled("Start over") == (@knocks.size > 0 or @slips > 0)
 }

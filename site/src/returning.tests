@@ -86,7 +86,18 @@ table Door | button: Str {
 }
 
 type Beat = Int where 1 <= it <= 6
-type Step = knock_on(Beat) | undo | restart | hint | fill | enter(Door) | reload | change_tabs
+
+type Step =
+  | knock_on(Beat)
+  | nudge
+  | undo
+  | restart
+  | hint
+  | fill
+  | enter(Door)
+  | reload
+  | change_tabs
+
 type Steps = List<Step> where it.size <= 10
 
 data Sight { heading: Text, tiles: List<Text>, is_star_lost: Bool }
@@ -158,6 +169,7 @@ test "a flat opens just as its latest move left it, whichever tab made that" (st
         is_hinted = step is :hint | :fill and tab.is_enabled("Hint")
         match step {
           :knock_on(beat) => knock(tab, [beat])
+          :nudge => tab.press("l")
           :undo => tab.press("z")
           :restart => tab.press("r")
           :hint => tab.press("h")
