@@ -31,9 +31,7 @@ pub view Help(on.close) {
       "Click a beat to knock there, or slide a finger to it and let go. To play in time, press "
       "Knock now as the light passes."
     </p>
-    <p>
-      "One beat off? Earlier and Later, or the keys E and L, nudge your last knock by a beat."
-    </p>
+    <p>"One beat off? Earlier and Later, or the keys E and L, nudge your last knock by a beat."</p>
     <p>
       "Every figure can fill its bar. If your knocks leave no way to finish, that's a dead end, and "
       "you take one back. Finish a floor with no dead end and no hint to earn its star."

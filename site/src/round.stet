@@ -109,16 +109,23 @@ pub fn Round.can_nudge(self) -> Bool {
   not @knocks.is_empty() and @figure.first_gap(@knocks) is not none
 }
 
-// The round's knocks, with the latest moved by one beat around the bar.
-pub spec fn nudged(round: Round, way: Nudge) -> [Int] {
-  latest = round.knocks.last() else return []
-  last_beat = round.figure.beats - 1
-  moved = match way {
-    :earlier => if latest == 0 { last_beat } else { latest - 1 }
-    :later => if latest == last_beat { 0 } else { latest + 1 }
+// The beat beside the latest knock, around the bar.
+fn Round.beside_latest(self, way: Nudge) -> Int {
+  require @knocks.size > 0
+  spec latest = @knocks[@knocks.size - 1]
+  spec last_beat = @figure.beats - 1
+  claim match way {
+    :earlier => result == if latest == 0 { last_beat } else { latest - 1 }
+    :later => result == if latest == last_beat { 0 } else { latest + 1 }
   }
 
-  round.knocks[..round.knocks.size - 1] + [moved]
+  (@knocks[@knocks.size - 1] + way.step).floor_mod(@figure.beats)
+}
+
+// The round's knocks, with the latest moved by one beat.
+pub spec fn nudged(round: Round, way: Nudge) -> [Int] {
+  if round.knocks.is_empty() { return [] }
+  round.knocks[..round.knocks.size - 1] + [round.beside_latest(way)]
 }
 
 // Unlike a knock, a nudge can be made at a dead end.
@@ -136,7 +143,7 @@ pub fn Round.nudge(edit self, way: Nudge) -> Reply {
 
   if not @can_nudge() { return :stopped }
   latest = @knocks.size - 1
-  beat = (@knocks[latest] + way.step).floor_mod(@figure.beats)
+  beat = @beside_latest(way)
   if not @figure.has_room(@knocks[..latest], beat) { return :clash }
   @knocks[latest] = beat
   :answered
