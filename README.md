@@ -32,7 +32,7 @@ Where the brief is silent, the page decides as follows.
 - A dead end is called as soon as there is one, and no more knocks are taken until you rewind or nudge out of it.
 - Every floor is open from the start. Finishing one from a fresh start with no dead end and no hint earns its star. Hints, then Start over and a clean round, earn it too, since learning a figure is fair.
 - If the device asks for reduced motion, the pace starts at *Still*. There's no light then, and Space knocks where the broom is.
-- On a phone held sideways, the bar, the message and the buttons share the first screen, and so do the rose and the way on. The rooms are cropped and the party is scaled down, but the tiles keep their width. The title, *How to play* and the floors are below, and the line about the neighbor is left out.
+- On a phone held sideways, the bar, the message and the buttons share the first screen, and so do the rose and the way on. The rooms are cropped and the party is scaled down, but the tiles keep their width. The title, *How to play* and the floors are below, and the line about the neighbor is left out. So are the buttons' icons, on a narrow one.
 
 ## Nudging
 
@@ -91,6 +91,7 @@ These are proved for every figure and every bar, in figure.stet, search.stet and
 - **Every answer is the same figure,** shifted by a whole number of beats and wrapped around the bar.
 - **An answer repeats forever.** It taps on the same beats in every lap, and a later knock leaves the earlier ones as they were.
 - **No two answers land together.** While a round is open, a knock is refused exactly when they would.
+- **A nudge moves only the latest answer, by one beat around the bar, and it's still the same figure.** It never adds or loses a knock. It's made exactly when there's a knock, the bar isn't full and no other answer is in the way, and otherwise the round is unchanged.
 - **Every figure that can be played can fill its bar exactly.** A round can't be made from one that can't.
 - **A dead end is called when, and only when, no further knocks could fill the bar.** The search that decides this always ends, and taking back one knock always gets out of a dead end.
 - **A round is complete exactly when every beat is tapped once.**
@@ -100,8 +101,8 @@ These are proved for every figure and every bar, in figure.stet, search.stet and
 
 These are proved for every move in every flat, in play.stet and voices.stet.
 
-- **A round is flawless exactly when it has had no hint and no dead end since its fresh start.** Starting over is a fresh start. Taking back every knock isn't one, and nor is choosing the flat that's already open.
-- **A hint or a clash that's on show is true of the bar as it is now.** A knock that's answered, a take-back and a fresh start each clear it.
+- **A round is flawless exactly when it has had no hint and no dead end since its fresh start.** Starting over is a fresh start. Taking back every knock isn't one, and nor is nudging out of a dead end, or choosing the flat that's already open.
+- **A hint, a clash or a refused nudge that's on show is true of the bar as it is now.** A knock that's answered, a nudge that's made, a take-back and a fresh start each clear it.
 - **The figure on the bar is that of the floor's neighbor, of that visit's lodger, or of that guest.**
 - **Each answer has a letter of its own,** since no bar that's offered takes more than eight knocks.
 
@@ -143,6 +144,8 @@ And these are proved in lodgers.stet, seeds.stet and timing.stet.
 ## What's only tested
 
 - That each key and button makes the right move, that a button is offered when its move can be made, and that each move is saved, and reads back. On the first two floors, random play and reloads are compared with a plain model of the rules, in game.tests.
+- That a refused nudge saves nothing and leaves the broom alone, and that any other is saved and takes the broom with it.
+- That Earlier and Later are in view on an upright phone, at six sizes from 320 by 568 to 390 by 844.
 - That a flat opens as its latest move left it, with two tabs and in the attic too. Random play is compared with what each tab showed, in returning.tests.
 - That choosing the open flat keeps a half-played round, and that pressing a control doesn't scroll the page.
 - That the page shows what the rules work out: the tiles, letters, preview, puffs, arcs, dancers, roses, stars and messages, and the broom's label for screen readers.
