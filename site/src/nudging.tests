@@ -147,6 +147,18 @@ test "a nudge is a move, so a reload opens its flat" {
   expect bar(tab) == "AA...."
 }
 
+test "a nudge isn't a new knock, so the lines about a damaged save and a bad link stay" {
+  tab = open_tab("/")
+  knock(tab, [1])
+  save = tab.stored(:local, "progress") else panic("nothing was saved")
+  tab.store(:local, "progress", save.replace("finishes", "oops"))
+  tab.visit("/?bar=12")
+  tab.press("l")
+  expect bar(tab) == ".AA..."
+  expect tab.texts(css(".notices p"))
+    == ["Some saved progress couldn't be read.", "That link's figure can't be played."]
+}
+
 fn expect_on_screen(tab: BrowserTab, height: Int) {
   for box in tab.bounding_boxes(css(".socket, .commentary, .nudge")) {
     expect 0.0 <= box.y and box.y + box.height <= F64(height)
