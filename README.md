@@ -101,45 +101,46 @@ These are proved for every figure and every bar, in figure.stet, search.stet and
 
 These are proved for every move in every flat, in play.stet and voices.stet.
 
-- **A round is flawless exactly when it has had no hint and no dead end since its fresh start.** Starting over is a fresh start. Taking back every knock isn't one, and nor is nudging out of a dead end, or choosing the flat that's already open.
+- **A round can earn a star exactly when it has had no hint and no dead end since its fresh start.** Starting over is a fresh start. Taking back every knock isn't one, and nor is nudging out of a dead end, or choosing the flat that's already open.
 - **A hint, a clash or a refused nudge that's on show is true of the bar as it is now.** A knock that's answered, a nudge that's made, a take-back and a fresh start each clear it.
 - **The figure on the bar is that of the floor's neighbor, of that visit's lodger, or of that guest.**
 - **Each answer has a letter of its own,** since no bar that's offered takes more than eight knocks.
 
-These are proved for any progress that can be read from storage, however wrong it is, in progress.stet.
+These are proved of each change to the saved progress, whatever it held before, in progress.stet.
 
 - **A floor has a rose exactly when its saved knocks fill that floor's bar,** and the rose is made of those knocks. It has a star only if it has a rose.
-- **Recording a round gives a star exactly when it's flawless and its bar is full,** and only to that floor. It leaves the other floors' roses alone.
-- **Recording never takes away a star or a finished floor, or lowers the count of lodgers met.** Filling a lodger's bar brings the count up to that lodger's number, as far as 4,294,967,295.
-- **A half-played round that's kept comes back with the same knocks, and the same chance of a star.** It's where the page opens next, and in the attic, it's where the attic opens. Keeping it changes no finish, and every other flat still opens as it would have.
-- **Leaving never wins back a lost star,** unless the bar was full. A flat opens fresh if its latest round wasn't half-played.
+- **Filling a floor's bar gives a star exactly when the round could still earn one,** and only to that floor. It leaves the other floors' roses alone.
+- **No move takes away a star or a finished floor, or lowers the count of lodgers met.** Filling a lodger's bar brings the count up to that lodger's number, as far as 4,294,967,295.
+- **A half-played round that's kept comes back with the same knocks, and the same chance of a star.** It's where the page opens next, and in the attic, it's where the attic opens. Keeping it changes no rose or star, and every other flat still opens as it would have. Telling one floor's round from another's is only tested.
+- **A round that has lost its star doesn't get it back by being left,** unless the bar was full. A flat opens fresh if its latest round wasn't half-played.
 - **A saved round is picked up only if play could have made it,** so all the rules above hold for it too: no two of its answers land together, and its dead end is called just when there is one.
 - **Of the parts that are found in a damaged save, every good one is kept and every bad one is dropped,** whatever is wrong with the others. Finding them in the text is only tested.
-- **The way on always leads somewhere else.** From a floor, it leads to the next unfinished one above, or else the lowest below, and to the attic only when there's neither. From a guest, it leads to no flat, which the page takes as the studio.
-- **A flat counts as marked exactly when it would open on a half-played round.**
+- **The way on always leads somewhere else.** From a floor, it leads to the next unfinished one above, or else the lowest below, and to the attic only when there's neither. From a guest, it leads to no flat. That the page then opens the studio is only tested.
+- **A flat gets the half-played mark exactly when it would open on such a round.**
 
 These are proved for every draft, guest and link, in drafts.stet, guests.stet, guest_book.stet, links.stet and progress.stet.
 
-- **The studio's verdict is that a figure fills its bar exactly when it can, in 2 to 8 knocks,** and has more than one tap. The number of knocks is right, and each other verdict is the first that applies. Putting them in words is only tested.
+- **The studio accepts a figure exactly when it has more than one tap and can fill its bar in 2 to 8 knocks.** The number of knocks is right, and a figure that's refused gets the first reason that applies. Putting them in words is only tested.
 - **No other figure can be a guest,** whether it comes from Play, a link or a save. The type of a guest rules it out, and that's checked whenever one is made or read.
-- **The move that's offered mends the figure,** and is the earliest tap's, to the earliest beat. There's none only if no such move works.
+- **To mend a figure, the studio offers the first move that passes its check:** the earliest tap, to the earliest beat. It offers none only if none passes. That the check passes just the moves that work is only tested, in bars of up to 12 beats.
 - **Switching a beat changes only that beat, and shortening the bar drops only the taps beyond it.** Saving the draft changes nothing else.
 - **Nothing but Remove takes away a guest, or its rose or star.** Listing a guest changes no rose, star, round or count, and puts it at the top only if it's new. No guest is listed twice.
 - **A guest's rose and star are won as a floor's are,** and go to that guest alone. A move lists its guest.
-- **Remove forgets that guest's rose, star and round, and nobody else's.** It's called only after the player has agreed, which is claimed in app.stet.
+- **Remove forgets that guest's rose, star and round, and nobody else's.** It happens only after the player has said yes, which is proved in app.stet. That it's the guest who was asked about is only tested.
 - **A link's `bar` and `taps` bring a guest exactly when they spell out its figure,** and the ones that are written for a guest bring that guest. Putting them in an address, and finding them there, is only tested.
 
 And these are proved in lodgers.stet, seeds.stet and timing.stet.
 
 - **There's a lodger for every visit, whose figure can fill its bar.** The build tries every figure that could be made up, and fails if one can't be played. The proof shows that it missed none.
-- **While the light moves, a beat lasts from a quarter of a second to four seconds,** to within rounding. That's proved of one frame's step, of up to 100 ms, in a bar of up to 1,000 beats. So is which beat the light is on, and that each step leaves it inside the bar.
+- **While the light moves, a beat lasts from a quarter of a second to four seconds,** as long as the browser draws at least ten frames a second. The light stays inside the bar, and the lit beat is the one under it. The speed of each pace is only tested.
 
 ### Where the proofs stop
 
-- They're about the rules, and not about the handlers that call them or the views that draw them. The compiler does check that only `save`, in game.stet, writes to storage. That it adds to what's there, and wipes nothing, is only tested.
+- They're about the rules, and not about the keys, buttons and taps that call on them, or what the page draws and says. The compiler does check that only `save`, in game.stet, writes to storage. That it adds to what's there, and wipes nothing, is only tested.
 - They take it that the calls in a claim return, and that the search doesn't run out of stack. It goes one call deeper for each knock.
+- They're about one move at a time. A flat keeps only the round of its latest move, so a move in another tab replaces that round, and its lost star with it. In the attic, that's so even if the other tab has another lodger.
 - Storage is trusted about a star that's saved beside knocks that fill the bar, about whether a kept round has had a hint or an earlier dead end, and about the count of lodgers. Someone who edits it can give themselves a star or a lodger. A kept round that's damaged counts as never saved, so its star is within reach again.
-- They don't say that the browser keeps what's saved. See the limits under *What's kept*.
+- They don't say that the browser keeps what's saved. A damaged save, full storage or a killed browser can still cost a star, a rose, a round or a guest. See *What's kept*.
 
 ## What's only tested
 
