@@ -1,5 +1,17 @@
 // Helpers that play the page as a person would, and read back what it shows.
-import test_tabs { BrowserTab, css }
+import test_tabs { BrowserTab, css, open_blank_tab }
+
+// A phone has a touch screen, and says so to the page.
+pub fn open_phone(width: Int, height: Int, address: Str = "/") -> BrowserTab {
+  tab = open_blank_tab()
+  tab.add_touch_screen()
+  tab.resize(width, height)
+  tab.visit(address)
+  tab.set_frame_rate(4)
+  tab
+}
+
+pub fn saved(tab: BrowserTab) -> Text? { tab.stored(:local, "progress") }
 
 // Walks the broom to a beat, which is counted from 1, with the arrow keys.
 pub fn aim(tab: BrowserTab, beat: Int) {
