@@ -1,5 +1,13 @@
 // Helpers that play the page as a person would, and read back what it shows.
 import test_tabs { BrowserTab, css, open_blank_tab }
+import ./sharing { Copier }
+
+// A clipboard that won't copy.
+pub data Refusing {}
+
+pub Refusing is Copier {
+  fn write(self, _text: Str) -> Copier.write { :refused }
+}
 
 // A phone has a touch screen, and says so to the page.
 pub fn open_phone(width: Int, height: Int, address: Str = "/") -> BrowserTab {

@@ -1,6 +1,6 @@
 import test_tabs { BrowserTab, css, open_tab }
 import ./playing {
-  bar, draft_shown, go_to, guests_listed, heading, knock, make_up, play_figure, remove_guest,
+  Refusing, bar, draft_shown, go_to, guests_listed, heading, knock, make_up, play_figure, remove_guest,
 }
 
 fn refuses_link(tab: BrowserTab) -> Bool { tab.is_visible("That link's figure can't be played.") }
@@ -102,12 +102,6 @@ test "a link opens its guest while storage is full" with test_tabs {
   knock(tab, [2])
   tab.click("Studio")
   expect guests_listed(tab) == ["Yara Toe"]
-}
-
-data Refusing {}
-
-Refusing is Copier {
-  fn write(self, _text: Str) -> Copier.write { :refused }
 }
 
 test "the link is shown if copying is refused" with test_tabs, Copier = Refusing {} {
