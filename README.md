@@ -34,6 +34,15 @@ Where the brief is silent, the page decides as follows.
 - If the device asks for reduced motion, the pace starts at *Still*. There's no light then, and Space knocks where the broom is.
 - On a phone held sideways, the bar, the message and the buttons share the first screen, and so do the rose and the way on. The rooms are cropped and the party is scaled down, but the tiles keep their width. The title, *How to play* and the floors are below, and the line about the neighbor is left out. So are the buttons' icons, on a narrow one.
 
+## Presses that weren't meant
+
+**The picture and the studio's slider ignore a press that begins within 0.45 seconds of the page opening a flat or the studio, or closing a dialog.** Loading the page opens a flat, and so does choosing the one that's already open.
+
+- An ignored press changes nothing on the bar or in the save, however long it's held. A mouse still moves the broom by passing over the picture.
+- A press on the picture is also dropped if one of those things happens before it's let go.
+- A knock starts no wait, so quick clicks from beat to beat all count. The keys and buttons never wait, though Stet drops the second half of a double press on a button that has just come under it.
+- **The limit** is that the page goes by time alone. A press that was meant, but came that soon, has to be made again. A double click that's slower than 0.45 seconds still knocks.
+
 ## Nudging
 
 Earlier and Later are offered whenever there's a knock and the bar isn't full, in any flat and at any pace. On a phone, upright or sideways, they share the first screen with the bar and the message. To make room on a short upright one, the rooms are cropped and the party is scaled down.

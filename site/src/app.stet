@@ -10,6 +10,7 @@ import ./controls { Controls }
 import ./game
 import ./help { Help }
 import ./notices { Notices }
+import ./settling
 import ./sharing { BrowserCopier, Copier }
 import ./stage { Stage }
 import ./studio { Studio, focus_place }
@@ -38,6 +39,7 @@ view Page() {
 
   fn close_help() {
     @shows_help = false
+    settling.stir()
     focus_place()
   }
 

@@ -88,6 +88,7 @@ test "a hint or a clash is no longer shown once the bar has changed" {
 
 test "a click knocks on the beat under it, and a double click knocks only once" {
   tab = open_tab("/")
+  wait(500ms)
   tab.point_at(css(".stage"), x_of(tab, 4), 300.0)
   expect beats_with(tab, ".preview # .free") == [4, 5]
   tab.double_click(css(".stage"))
@@ -96,6 +97,7 @@ test "a click knocks on the beat under it, and a double click knocks only once" 
 
 test "a finger can slide to its beat before it knocks" {
   tab = open_tab("/")
+  wait(500ms)
   tab.finger_down(css(".stage"), x_of(tab, 1), 300.0)
   tab.finger_move(css(".stage"), x_of(tab, 3), 300.0)
   expect bar(tab) == "......"
@@ -105,6 +107,7 @@ test "a finger can slide to its beat before it knocks" {
 
 test "a right click, a press that leaves the stage, and a scroll don't knock" {
   tab = open_tab("/")
+  wait(500ms)
   tab.right_click(css(".stage"))
   tab.point_at(css(".stage"), x_of(tab, 2), 300.0)
   tab.pointer_down()
@@ -158,6 +161,7 @@ test "the longest bar fits a phone, and a finger still finds its beat" {
   tab.resize(360, 740)
   go_to(tab, 10)
   expect not tab.overflows_horizontally(css("html"))
+  wait(500ms)
   tile = tab.bounding_box(css(".tile[data-beat='30']"))
   tab.finger_down(css(".stage"), tile.x + tile.width / 2.0, 250.0)
   tab.finger_up()

@@ -6,6 +6,7 @@ import ./guests { Guest }
 import ./progress { Progress }
 import ./round { Nudge }
 import ./saves { read_whole, salvage }
+import ./settling
 
 // Both slots read the same text, and only the first writes it. It refuses a save with any damage,
 // because a slot sets aside what it can't read before writing over it. The second has what's left.
@@ -57,11 +58,13 @@ pub fn visit(chosen: Flat) {
 
   if @is_in_studio { @current = play } else { @current.visit(play) }
   @is_in_studio = false
+  settling.stir()
 }
 
 pub fn enter_studio() {
   @is_in_studio = true
   @has_bad_link = false
+  settling.stir()
 }
 
 pub fn refuse_link() { @has_bad_link = true }

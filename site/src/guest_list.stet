@@ -5,6 +5,7 @@ import ./dancer { Head }
 import ./game
 import ./guests { Guest, dancer_of }
 import ./rose { Rose }
+import ./settling
 import ./studio { play }
 import ./words
 
@@ -19,6 +20,7 @@ action ask_to_remove(guest: Guest) {
     is_destructive: true,
   )
 
+  settling.stir()
   if is_agreed { game.remove_guest(guest) }
 }
 

@@ -7,6 +7,7 @@ import widgets/toasts
 import ./game
 import ./guests { Guest }
 import ./links { guest_linked, query_for }
+import ./settling
 import ./stage { focus_stage_in_place }
 
 // The clipboard is behind a port of the page's own, so that a test can have it refuse.
@@ -46,14 +47,19 @@ pub view CopyLink(guest: Guest, ...button) {
     }
   }
 
+  fn close_link() {
+    @uncopied = none
+    settling.stir()
+  }
+
   <button on.click={copy_link()} ...><Icon name={icons.link}/>"Copy link"</button>
   if @uncopied is some(link) {
-    <dialog.Dialog aria-label="This guest's link" on.close={@uncopied = none}>
+    <dialog.Dialog aria-label="This guest's link" on.close={close_link()}>
       <label>
         "This browser wouldn't copy the link, so here it is."
         <textarea readonly autofocus value={link}></textarea>
       </label>
-      <button class="primary" on.click={@uncopied = none}>"Back to the broom"</button>
+      <button class="primary" on.click={close_link()}>"Back to the broom"</button>
     </dialog.Dialog>
   }
 }

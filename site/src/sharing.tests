@@ -1,6 +1,7 @@
 import test_tabs { BrowserTab, css, open_tab }
 import ./playing {
-  Refusing, bar, draft_shown, go_to, guests_listed, heading, knock, make_up, play_figure, remove_guest,
+  Refusing, bar, draft_shown, go_to, guests_listed, heading, knock, make_up, play_figure,
+  remove_guest,
 }
 
 fn refuses_link(tab: BrowserTab) -> Bool { tab.is_visible("That link's figure can't be played.") }

@@ -96,6 +96,7 @@ test "choosing a flat brings it all back from part way down the page, and a fing
   expect tab.bounding_box(css(".stage")).y < 0.0
   tab.tap("Attic")
   expect_in_view(tab, window, ".socket")
+  wait(500ms)
   (stage, tile) = (tab.bounding_box(css(".stage")), tab.bounding_box(css(".tile[data-beat='30']")))
   tab.finger_down(css(".stage"), tile.x + tile.width / 2.0 - stage.x, tile.y - stage.y)
   tab.finger_up()

@@ -7,6 +7,7 @@ import ./layout { Layout, bar_y, stage_height }
 import ./party { Party }
 import ./plaster { Plaster }
 import ./rooms { Downstairs, Upstairs }
+import ./settling
 import ./sweeper { Sweeper }
 import ./tempo
 import ./troupe { Troupe }
@@ -62,18 +63,26 @@ pub view Stage() {
 
   // A knock waits for the release, so that a finger can slide to its beat, or off to think again.
   var pressed_by: Int? = none
+  var pressed_at = 0.0
 
   fn aim(event: PointerEvent) { game.aim_at(@layout.beat_at(event.x / event.width)) }
 
   fn press(event: PointerEvent) {
-    if event.button != 0 { return }
+    if event.button != 0 or not settling.is_meant(event.time_stamp) { return }
     @pressed_by = event.id
+    @pressed_at = event.time_stamp
     aim(event)
+  }
+
+  // A mouse aims by passing over the picture, but a finger only if its press was taken.
+  fn slide(event: PointerEvent) {
+    if not event.touch or @pressed_by == event.id { aim(event) }
   }
 
   fn release(event: PointerEvent) {
     if @pressed_by != event.id { return }
     @pressed_by = none
+    if not settling.is_meant(@pressed_at) { return }
     if 0.0 <= event.x <= event.width and 0.0 <= event.y <= event.height {
       game.knock(@layout.beat_at(event.x / event.width))
     }
@@ -93,7 +102,7 @@ pub view Stage() {
     aria-valuenow={game.aim + 1}
     aria-valuetext={words.aim_described(game.round, game.aim)}
     on.pointerdown={press(event)}
-    on.pointermove={aim(event)}
+    on.pointermove={slide(event)}
     on.pointerup={release(event)}
     on.pointercancel={@pressed_by = none}
     on.keydown={press_key(event)}

@@ -8,6 +8,7 @@ import ./game
 import ./guest_list { GuestList }
 import ./guests { Guest }
 import ./notices { Notices }
+import ./settling
 import ./stage { focus_stage }
 import ./words
 
@@ -46,6 +47,20 @@ view Length(draft: Draft) {
   var sliding_at: BarLength? = none
   live shown: BarLength = @sliding_at else draft.beats
 
+  // A browser's slider can't be made to let go of a finger, so a new one takes its place.
+  var slider_key = 0
+
+  fn let_go() {
+    @sliding_at = none
+    @slider_key += 1
+  }
+
+  fn press(event: PointerEvent) {
+    if settling.is_meant(event.time_stamp) { return }
+    event.prevent_default()
+    let_go()
+  }
+
   fn resize(beats: BarLength) {
     @sliding_at = none
     game.set_draft(resized(draft, beats))
@@ -62,11 +77,13 @@ view Length(draft: Draft) {
       <Icon name={icons.minus}/>
     </button>
     <input
+      key={@slider_key}
       type="range"
       aria-label="Beats in the bar"
       min={shortest_bar}
       max={longest_bar}
       value={@shown}
+      on.pointerdown={press(event)}
       on.input={@sliding_at = if value == draft.beats { none } else { value }}
       on.change={resize(value)}
     />

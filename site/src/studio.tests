@@ -1,4 +1,4 @@
-import test_tabs { BrowserTab, css, open_blank_tab, open_tab }
+import test_tabs { BrowserTab, css, open_blank_tab, open_tab, wait }
 import ./playing {
   bar, draft_shown, go_to, heading, knock, make_up, set_bar, switch_taps, tells_of_loss, verdict,
 }
@@ -63,6 +63,7 @@ test "the draft can be edited by keyboard, within its limits, and beat 1 stays a
 test "sliding too far and back drops no taps" {
   tab = open_tab("/")
   make_up(tab, 12, [1, 12])
+  wait(500ms)
   slider = tab.bounding_box("Beats in the bar")
   tab.point_at("Beats in the bar", slider.width / 4.0, slider.height / 2.0)
   tab.pointer_down()
