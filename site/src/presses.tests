@@ -213,3 +213,27 @@ test "the second tap of a double tap on a floor doesn't press a button that has 
   press(tab, :finger, floor)
   expect bar(tab) == "............"
 }
+
+// A test's finger leaves no glide behind it, so this scrolls a little in each tenth of a second.
+fn glide(tab: BrowserTab, pixels: F64) {
+  for _ in 0..8 {
+    wait(100ms)
+    scroll(tab, pixels / 8.0)
+  }
+}
+
+test "a touch that stops the gliding page doesn't knock, and one half a second later does" {
+  tab = open_phone(390, 844)
+  knock(tab, [1])
+  save = saved(tab)
+  scroll(tab, 2000.0)
+  wait(1s)
+  glide(tab, tab.bounding_box(css(".stage")).y + 100.0)
+  press(tab, :finger, middle_of_beat(tab, 4))
+  expect bar(tab) == "AA...." and saved(tab) == save
+  wait(500ms)
+  press(tab, :finger, middle_of_beat(tab, 3))
+  expect bar(tab) == "AABB.."
+  knock(tab, [5])
+  expect said(tab) == starred
+}
