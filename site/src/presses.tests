@@ -237,3 +237,55 @@ test "a touch that stops the gliding page doesn't knock, and one half a second l
   knock(tab, [5])
   expect said(tab) == starred
 }
+
+test "however the page has scrolled, the picture and the slider wait until it has settled" {
+  set_time_limit(120s)
+  tab = open_phone(390, 844)
+  is_in_studio = each(false, true)
+  if is_in_studio { tab.click("Studio") }
+  wait(1s)
+  pointer = each(Pointer.all)
+  if pointer == :mouse {
+    glide(tab, 64.0)
+  } else {
+    tab.finger_down(css("main"), 4.0, 200.0)
+    tab.finger_move(css("main"), 4.0, 140.0)
+    tab.finger_up()
+  }
+
+  expect tab.bounding_box(css(".page")).y < 0.0
+  if is_in_studio {
+    expect_slider_to_settle(tab, pointer)
+  } else {
+    expect_picture_to_settle(tab, pointer)
+  }
+}
+
+test "a click that's held while the wheel scrolls the page doesn't knock" {
+  tab = open_tab("/")
+  tab.resize(1280, 560)
+  wait(1s)
+  tab.hover(css(".stage"))
+  tab.pointer_down()
+  tab.scroll_by(css(".stage"), 0.0, 40.0)
+  wait(100ms)
+  tab.pointer_up()
+  expect tab.bounding_box(css(".page")).y < 0.0 and bar(tab) == "......"
+}
+
+test "on a page that's scrolled, quick presses all count, whatever the message does" {
+  set_time_limit(120s)
+  (width, height) = each((320, 568), (844, 390), (1280, 560))
+  tab = open_phone(width, height)
+  go_to(tab, 2)
+  scroll(tab, 80.0)
+  wait(1s)
+
+  // The second and the fourth are refused, with messages of other lengths.
+  for beat in [1, 11, 2, 2, 5, 6, 9, 10] {
+    press(tab, :finger, middle_of_beat(tab, beat))
+    wait(100ms)
+  }
+
+  expect said(tab) == starred
+}
