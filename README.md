@@ -36,12 +36,12 @@ Where the brief is silent, the page decides as follows.
 
 ## Presses that weren't meant
 
-**The picture and the studio's slider ignore a press that begins within 0.45 seconds of the page opening a flat or the studio, or closing a dialog.** Loading the page opens a flat, and so does choosing the one that's already open.
+**The picture and the studio's slider ignore a press that begins within 0.45 seconds of the page opening a flat or the studio, closing a dialog, or scrolling by finger or wheel.** Loading the page opens a flat, and so does choosing the one that's already open.
 
 - An ignored press changes nothing on the bar or in the save, however long it's held. A mouse still moves the broom by passing over the picture.
 - A press on the picture is also dropped if one of those things happens before it's let go.
 - A knock starts no wait, so quick clicks from beat to beat all count. The keys and buttons never wait, though Stet drops the second half of a double press on a button that has just come under it.
-- **The limit** is that the page goes by time alone. A press that was meant, but came that soon, has to be made again. A double click that's slower than 0.45 seconds still knocks.
+- **The limit** is that the page goes by time alone. A press that was meant, but came that soon, has to be made again. A double click that's slower than 0.45 seconds still knocks, and so does a finger that arrives that long after a glide has ended.
 
 ## Nudging
 

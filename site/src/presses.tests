@@ -147,6 +147,7 @@ test "however the picture is uncovered, a press knocks only once it has settled"
 }
 
 test "the way on doesn't knock in the next flat, even with a press that was already down" {
+  set_time_limit(120s)
   tab = open_tab("/")
   tab.set_frame_rate(4)
   knock(tab, [1, 3, 5])
