@@ -1,6 +1,7 @@
 import test_tabs { BrowserTab, css, open_blank_tab, open_tab, wait }
 import ./playing {
-  bar, draft_shown, go_to, heading, knock, make_up, set_bar, switch_taps, tells_of_loss, verdict,
+  bar, draft_shown, go_to, heading, knock, make_up, open_phone, saved, set_bar, switch_taps,
+  tells_of_loss, verdict,
 }
 
 with test_tabs
@@ -72,6 +73,43 @@ test "sliding too far and back drops no taps" {
   tab.point_at("Beats in the bar", slider.width - 1.0, slider.height / 2.0)
   tab.pointer_up()
   expect draft_shown(tab) == "x..........x" + ".".repeat(24)
+}
+
+fn expect_draft(tab: BrowserTab, draft: Str) {
+  expect draft_shown(tab) == draft and tab.value("Beats in the bar") == "{draft.size}"
+  expect tab.texts(css(".length strong")) == ["{draft.size} beats"]
+}
+
+// How far along the slider a length is, in pixels. The thumb keeps inside both ends.
+fn x_of(tab: BrowserTab, beats: Int) -> F64 {
+  9.0 + (tab.bounding_box("Beats in the bar").width - 18.0) * F64(beats - 4) / 32.0
+}
+
+fn open_draft_on_phone(width: Int, height: Int) -> BrowserTab {
+  tab = open_phone(width, height)
+  make_up(tab, 18, [1, 5, 9])
+  wait(500ms)
+  tab
+}
+
+test "a swipe up from the slider scrolls and leaves the draft, and a slide along it sets the length" {
+  set_time_limit(120s)
+  (width, height) = each((390, 844), (360, 640), (844, 390))
+  tab = open_draft_on_phone(width, height)
+  top = tab.bounding_box(css(".page")).y
+  tab.finger_down("Beats in the bar", x_of(tab, 6), 12.0)
+  tab.finger_move("Beats in the bar", x_of(tab, 6), -88.0)
+  tab.finger_up()
+  expect tab.bounding_box(css(".page")).y < top
+  expect_draft(tab, "x...x...x.........")
+  tab.reload()
+  tab.click("Studio")
+  expect_draft(tab, "x...x...x.........")
+  wait(500ms)
+  tab.finger_down("Beats in the bar", x_of(tab, 18), 12.0)
+  tab.finger_move("Beats in the bar", x_of(tab, 8), 12.0)
+  tab.finger_up()
+  expect_draft(tab, "x...x...")
 }
 
 test "neither editing the draft nor a key in the studio is a move" {
