@@ -112,6 +112,37 @@ test "a swipe up from the slider scrolls and leaves the draft, and a slide along
   expect_draft(tab, "x...x...")
 }
 
+type Takeover = swipe_up | swipe_down | swipe_aslant | interruption
+
+test "a touch that the browser takes over changes nothing, and the slider works after it" {
+  set_time_limit(120s)
+  tab = open_draft_on_phone(390, 844)
+  save = saved(tab)
+  takeover = each(Takeover.all)
+
+  // The finger lands below the thumb's length, on it, and above it.
+  for beats in [4, 18, 30] {
+    x = x_of(tab, beats)
+    tab.finger_down("Beats in the bar", x, 12.0)
+    match takeover {
+      :swipe_up => tab.finger_move("Beats in the bar", x, -28.0)
+      :swipe_down => tab.finger_move("Beats in the bar", x, 112.0)
+      :swipe_aslant => tab.finger_move("Beats in the bar", x + 16.0, -28.0)
+      :interruption => tab.cancel_touch()
+    }
+
+    if takeover != :interruption { tab.finger_up() }
+    wait(500ms)
+    expect_draft(tab, "x...x...x.........")
+    expect saved(tab) == save
+  }
+
+  tab.press_in("Beats in the bar", "left")
+  expect_draft(tab, "x...x...x........")
+  tab.tap("Beats in the bar")
+  expect_draft(tab, "x...x...x...........")
+}
+
 test "neither editing the draft nor a key in the studio is a move" {
   tab = open_tab("/")
   go_to(tab, 3)
