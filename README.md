@@ -54,7 +54,7 @@ Earlier and Later are offered whenever there's a knock and the bar isn't full, i
 
 ## The studio, guests and links
 
-The studio is below floor 1. Its draft is a bar of 4 to 36 beats, with a tap on beat 1 and any others that you switch on. It starts as 12 beats with one tap. Shortening the bar drops the taps beyond it, and the slider does so only when it's let go.
+The studio is below floor 1. Its draft is a bar of 4 to 36 beats, with a tap on beat 1 and any others that you switch on. It starts as 12 beats with one tap. Shortening the bar drops the taps beyond it, and the slider does so only when it's let go. A touch that starts on the slider and scrolls the page, or is interrupted, leaves the draft, the slider and its number as they were.
 
 - The studio says the first of these that applies: there's only one tap, the taps can't share the beats evenly, it wouldn't take 2 to 8 knocks, no knocks can fill the bar, or the figure fills it. Only the last offers Play, and it never shows which knocks.
 - A lone tap is refused, in a link too, even though it would fill a bar of 4 to 8 beats.

@@ -84,6 +84,7 @@ view Length(draft: Draft) {
       max={longest_bar}
       value={@shown}
       on.pointerdown={press(event)}
+      on.pointercancel={let_go()}
       on.input={@sliding_at = if value == draft.beats { none } else { value }}
       on.change={resize(value)}
     />
