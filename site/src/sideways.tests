@@ -1,6 +1,6 @@
 // What's in view on a phone that's held sideways.
 import test_tabs { BoundingBox, BrowserTab, css, open_tab, wait }
-import ./playing { beats_with, follow_hints, go_to, knock, said }
+import ./playing { bar, beats_with, follow_hints, go_to, knock, open_phone, said }
 
 with test_tabs
 
@@ -8,7 +8,11 @@ fn open_at(width: Int, height: Int) -> (BrowserTab, BoundingBox) {
   tab = open_tab("/")
   tab.resize(width, height)
   tab.set_frame_rate(4)
-  (tab, BoundingBox { x: 0.0, y: 0.0, width: F64(width), height: F64(height) })
+  (tab, window_of(width, height))
+}
+
+fn window_of(width: Int, height: Int) -> BoundingBox {
+  BoundingBox { x: 0.0, y: 0.0, width: F64(width), height: F64(height) }
 }
 
 fn is_inside(inner: BoundingBox, outer: BoundingBox) -> Bool {
@@ -117,4 +121,19 @@ test "a guest's round and its link are in view too, with the longest figure and 
     expect_in_view(tab, window, ".party .petal, .party .disc, .bead")
     expect not tab.overflows_horizontally(css("html"))
   }
+}
+
+test "a large phone has the bar, the message and the buttons in view, and then the rose" {
+  set_time_limit(120s)
+  (width, height) = each((956, 440), (998, 368), (1096, 411))
+  (tab, window) = (open_phone(width, height), window_of(width, height))
+  go_to(tab, 10)
+  knock(tab, [11])
+  tab.tap("Earlier")
+  expect bar(tab) == ".A.......A.....A....A.....A....A...."
+  expect_in_view(tab, window, ".socket")
+  knock(tab, [1, 13, 22, 25, 34])
+  wait(3.5s)
+  expect tab.count(css(".commentary button")) == 1
+  expect_in_view(tab, window, ".party .petal, .party .disc, .bead")
 }
