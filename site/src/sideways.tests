@@ -137,3 +137,34 @@ test "a large phone has the bar, the message and the buttons in view, and then t
   expect tab.count(css(".commentary button")) == 1
   expect_in_view(tab, window, ".party .petal, .party .disc, .bead")
 }
+
+test "however wide and low a phone is, a guest's dead end and its rose are in view" {
+  set_time_limit(120s)
+  tab = open_phone(844, 390, "/?bar=18&taps=1,5,9")
+  tab.press("p")
+  knock(tab, [1, 2, 4])
+  expect said(tab).starts_with("Dead end")
+  for drawn in [".socket", ".party .petal, .party .disc, .bead"] {
+    for width in [700, 841, 940, 941, 1100, 1400] {
+      for height in [320, 400, 500] {
+        tab.resize(width, height)
+        expect_in_view(tab, window_of(width, height), drawn)
+        expect not tab.overflows_horizontally(css("html"))
+      }
+    }
+
+    tab.press("z")
+    follow_hints(tab)
+  }
+}
+
+test "a desktop keeps the floors beside the stage, in a low window too, and so does a tablet" {
+  tab = match each(0..3) {
+    0 => open_at(1280, 800).0
+    1 => open_at(1280, 480).0
+    else => open_phone(1280, 800)
+  }
+
+  floors = tab.bounding_box(css("nav"))
+  expect floors.x + floors.width < tab.bounding_box(css(".stage")).x
+}
