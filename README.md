@@ -32,7 +32,7 @@ Where the brief is silent, the page decides as follows.
 - A dead end is called as soon as there is one, and no more knocks are taken until you rewind or nudge out of it.
 - Every floor is open from the start. Finishing one from a fresh start with no dead end and no hint earns its star. Hints, then Start over and a clean round, earn it too, since learning a figure is fair.
 - If the device asks for reduced motion, the pace starts at *Still*. There's no light then, and Space knocks where the broom is.
-- On a phone held sideways, the bar, the message and the buttons share the first screen, and so do the rose and the way on. The rooms are cropped and the party is scaled down, but the tiles keep their width. The title, *How to play* and the floors are below, and the line about the neighbor is left out. So are the buttons' icons, on a narrow one.
+- On a phone held sideways, however wide, the bar, the message and the buttons share the first screen, and so do the rose and the way on. The rooms are cropped and the party is scaled down, but the tiles keep their width. The title, *How to play* and the floors are below, and the line about the neighbor is left out. So are the buttons' icons, on a narrow one. A window that's at most 500 pixels high counts as such a phone if it has a touch screen, or is at most 940 wide.
 
 ## Presses that weren't meant
 

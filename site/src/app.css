@@ -41,7 +41,7 @@ main {
   pointer-events: none;
 }
 
-@media (max-width: 940px) {
+@media (max-width: 940px), (max-height: 500px) and (pointer: coarse) {
   .page {
     grid-template: "title" auto "main" auto "building" 1fr / minmax(0, 1fr);
     padding: 12px 12px 0;
@@ -62,7 +62,7 @@ main {
 }
 
 /* On a phone held sideways, play has the first screen to itself, and the stage gives way to fit. */
-@media (max-width: 940px) and (max-height: 500px) and (orientation: landscape) {
+@media (max-height: 500px) and (orientation: landscape) and ((max-width: 940px) or (pointer: coarse)) {
   .page {
     grid-template-areas: "main" "title" "building";
     padding-top: 0;

@@ -72,7 +72,7 @@ hgroup { flex-grow: 1 }
 }
 
 /* A phone held sideways. */
-@media (max-width: 940px) and (max-height: 500px) and (orientation: landscape) {
+@media (max-height: 500px) and (orientation: landscape) and ((max-width: 940px) or (pointer: coarse)) {
   header, figure {
     display: flex;
     flex-wrap: nowrap;

@@ -34,7 +34,7 @@ button {
 }
 
 /* A phone held sideways. */
-@media (max-width: 940px) and (max-height: 500px) and (orientation: landscape) {
+@media (max-height: 500px) and (orientation: landscape) and ((max-width: 940px) or (pointer: coarse)) {
   .commentary {
     flex: none;
     min-height: 44px;

@@ -63,7 +63,7 @@ kbd {
 }
 
 /* A phone held sideways. */
-@media (max-width: 940px) and (max-height: 500px) and (orientation: landscape) {
+@media (max-height: 500px) and (orientation: landscape) and ((max-width: 940px) or (pointer: coarse)) {
   .controls > .primary {
     flex-basis: auto;
     min-width: 0;

@@ -47,8 +47,9 @@ svg {
   .is-full svg { max-height: inherit }
 }
 
-/* On a phone held sideways, a stage that's short of room loses its top and bottom, and never width. */
-@media (max-width: 940px) and (max-height: 500px) and (orientation: landscape) {
+/* On a phone held sideways, a stage that's short of room loses its top and bottom, and never width.
+   The party is scaled down instead. */
+@media (max-height: 500px) and (orientation: landscape) and ((max-width: 940px) or (pointer: coarse)) {
   .stage {
     display: flex;
     flex-direction: column;
@@ -57,4 +58,9 @@ svg {
 
   .stage:focus-visible { outline-offset: 0 }
   svg { flex: none }
+
+  .is-full svg {
+    flex-shrink: 1;
+    min-height: 0;
+  }
 }
