@@ -1,5 +1,5 @@
-import test_tabs { css, open_tab, wait }
-import ./playing { bar, beats_with, follow_hints, go_to, heading, knock, said }
+import test_tabs { BrowserTab, css, open_tab, wait }
+import ./playing { bar, beats_with, follow_hints, go_to, heading, knock, open_phone, said }
 
 with test_tabs
 
@@ -77,4 +77,31 @@ test "each answer's loop starts at its own knock, and its guests leap for its ow
   in_the_air = ".guest.voice-# > g:not([transform='translate(0 0)'])"
   expect tab.count(css(in_the_air.replace("#", "2"))) == 3
   expect tab.count(css(in_the_air.replace("#", "0"))) == 0
+}
+
+fn expect_party_to_fill_picture(tab: BrowserTab) {
+  stage = tab.bounding_box(css(".stage"))
+  for part in [".party [fill='url(#dusk)']", ".parapet", ".deck"] {
+    box = tab.bounding_box(css(part))
+    expect box.x <= stage.x + 0.1 and stage.x + stage.width <= box.x + box.width + 0.1
+  }
+
+  for box in tab.bounding_boxes(css(".party .petal, .bead")) {
+    expect stage.x <= box.x and box.x + box.width <= stage.x + stage.width
+    expect stage.y <= box.y and box.y + box.height <= stage.y + stage.height
+  }
+}
+
+test "on a short phone, the party's sky and roof reach both edges, and the whole rose shows" {
+  set_time_limit(120s)
+  tab = open_phone(375, 667)
+  knock(tab, [1, 4])
+  expect said(tab).starts_with("Dead end")
+  tab.tap("Earlier")
+  expect bar(tab) == "AABB.."
+  knock(tab, [5])
+  wait(3.5s)
+  expect tab.texts(css(".bead")).join("") == "AABBCC"
+  expect said(tab) == "Every beat, once. The whole building is dancing!"
+  expect_party_to_fill_picture(tab)
 }
