@@ -105,3 +105,16 @@ test "on a short phone, the party's sky and roof reach both edges, and the whole
   expect said(tab) == "Every beat, once. The whole building is dancing!"
   expect_party_to_fill_picture(tab)
 }
+
+test "the party fills the picture on a screen of any shape" {
+  set_time_limit(120s)
+  tab = open_phone(390, 844)
+  tab.press("p")
+  knock(tab, [1, 3, 5])
+  for width in [320, 375, 540, 640, 844, 998, 1400] {
+    for height in [320, 368, 440, 540, 667, 900] {
+      tab.resize(width, height)
+      expect_party_to_fill_picture(tab)
+    }
+  }
+}
