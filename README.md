@@ -45,7 +45,7 @@ Where the brief is silent, the page decides as follows.
 
 ## Nudging
 
-Earlier and Later are offered whenever there's a knock and the bar isn't full, in any flat and at any pace. On a phone, upright or sideways, they share the first screen with the bar and the message. To make room on a short upright one, the rooms are cropped and the party is scaled down.
+Earlier and Later are offered whenever there's a knock and the bar isn't full, in any flat and at any pace. On a phone, upright or sideways, they share the first screen with the bar and the message. To make room on a short upright one, the rooms are cropped and the party is scaled down, with its sky and roof still reaching the edges.
 
 - The answer keeps its letter and color, and the broom goes to the new beat. The beats that it's leaving aren't in its way. Take back removes the nudged knock, and the one before it is then the latest.
 - If another answer is in the way, the bar and the broom stay as they are, and the page says "No room to nudge it there." At a dead end, it goes on to call the dead end too.

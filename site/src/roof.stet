@@ -5,8 +5,13 @@ import ./tempo
 
 const deck_y = 392.0
 
+// On a short screen the party is scaled down to fit, and the picture is then wider than the drawing.
+// So the scenery goes on this far past each side.
+const overhang = 1500.0
+
 pub view Roof(layout: Layout) {
   live width = layout.width()
+  live reach = @width + 2.0 * overhang
 
   <g>
     <linearGradient id="dusk" x2="0" y2="1">
@@ -14,27 +19,32 @@ pub view Roof(layout: Layout) {
       <stop offset="0.55" stop-color="#33235f"/>
       <stop offset="0.85" stop-color="#8a3f6b"/>
     </linearGradient>
-    <rect fill="url(#dusk)" width={@width} height={stage_height}/>
-    // Squares and remainders scatter the stars, and vary the towers, the same way every time.
-    for star in 1..60 {
-      <circle
-        class="star"
-        cx={F64(star * star * 37 % 953) / layout.scale}
-        cy={star * 89 % 290}
-        r={0.7 + 0.3 * F64(star % 4)}
-      />
-    }
-    for tower in 0..27 {
-      if F64(tower * 61) >= @width { continue }
-      <Tower x={tower * 61} height={45 + tower * tower * 29 % 83}/>
-    }
-    <rect class="parapet" y={deck_y - 14.0} width={@width} height="14"/>
-    <rect class="deck" y={deck_y} width={@width} height={stage_height - deck_y}/>
+    <rect fill="url(#dusk)" x={-overhang} width={@reach} height={stage_height}/>
+    <g id="city"><City layout={layout}/></g>
+    for lap in [-2, -1, 1, 2] { <use href="#city" x={F64(lap) * @width}/> }
+    <rect class="parapet" x={-overhang} y={deck_y - 14.0} width={@reach} height="14"/>
+    <rect class="deck" x={-overhang} y={deck_y} width={@reach} height={stage_height - deck_y}/>
     if not layout.is_narrow {
-      <Lanterns/>
-      <g transform="translate({@width} 0) scale(-1 1)"><Lanterns/></g>
+      <g id="lanterns">
+        <Lanterns/>
+        <g transform="translate({@width} 0) scale(-1 1)"><Lanterns/></g>
+      </g>
+      for lap in [-1, 1] { <use href="#lanterns" x={F64(lap) * @width}/> }
     }
   </g>
+}
+
+// Squares and remainders scatter the stars, and vary the towers, the same way every time.
+view City(layout: Layout) {
+  for star in 1..60 {
+    x = F64(star * star * 37 % 953) / layout.scale
+    if x >= layout.width() { continue }
+    <circle class="star" cx={x} cy={star * 89 % 290} r={0.7 + 0.3 * F64(star % 4)}/>
+  }
+  for tower in 0..27 {
+    if F64(tower * 61) >= layout.width() { continue }
+    <Tower x={tower * 61} height={45 + tower * tower * 29 % 83}/>
+  }
 }
 
 view Tower(x: Int, height: Int) {
