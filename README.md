@@ -33,6 +33,7 @@ Where the brief is silent, the page decides as follows.
 - Every floor is open from the start. Finishing one from a fresh start with no dead end and no hint earns its star. Hints, then Start over and a clean round, earn it too, since learning a figure is fair.
 - If the device asks for reduced motion, the pace starts at *Still*. There's no light then, and Space knocks where the broom is.
 - On a phone held sideways, however wide, the bar, the message and the buttons share the first screen, and so do the rose and the way on. The rooms are cropped and the party is scaled down, but the tiles keep their width. The title, *How to play* and the floors are below, and the line about the neighbor is left out. So are the buttons' icons, on a narrow one. A window that's at most 500 pixels high counts as such a phone if it has a touch screen, or is at most 940 wide.
+- From 320 pixels wide, with a font size of 16 to 20 pixels, the bar and every button fit the width, with their words whole. On a narrow upright phone the buttons under the picture lose their icons, and the way on and Remove may get a line of their own. With larger text, the page may need scrolling down.
 
 ## Presses that weren't meant
 

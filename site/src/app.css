@@ -26,6 +26,8 @@ h1 {
 main {
   grid-area: main;
   display: grid;
+  /* Nothing that's too wide can stretch the bar off the screen. */
+  grid-template-columns: minmax(0, 1fr);
   gap: 14px;
   align-content: start;
   padding-bottom: 20px;

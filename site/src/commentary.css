@@ -33,6 +33,17 @@ button {
   p { font-size: 0.95rem }
 }
 
+/* On a narrow phone, or one with large text, the way on goes below the message. */
+@media (max-width: 22em) {
+  .is-complete {
+    flex-wrap: wrap;
+    gap: 4px;
+    padding: 8px 12px;
+  }
+
+  button { flex: auto }
+}
+
 /* A phone held sideways. */
 @media (max-height: 500px) and (orientation: landscape) and ((max-width: 940px) or (pointer: coarse)) {
   .commentary {

@@ -59,7 +59,14 @@ kbd {
     min-height: 48px;
     padding-inline: 8px;
     background: #43307a;
+    white-space: normal;
   }
+}
+
+/* A narrow one, or one with large text, has room for three buttons to a row only without icons. */
+@media (max-width: 22em) {
+  button :global(svg) { display: none }
+  .broom button { flex: auto }
 }
 
 /* A phone held sideways. */

@@ -16,16 +16,19 @@ ul {
   list-style: none;
 }
 
+/* Remove goes below a guest that has no room for it. */
 li {
   display: flex;
+  flex-wrap: wrap;
   align-items: center;
+  justify-content: end;
   margin: 0;
   border-radius: var(--radius);
   background: #241f45;
 }
 
 .entry {
-  flex: 1;
+  flex: 1 14rem;
   display: flex;
   gap: 12px;
   align-items: center;

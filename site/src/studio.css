@@ -87,7 +87,11 @@ button { touch-action: manipulation }
   font-size: 1.05rem;
 }
 
-.verdict button { min-height: 44px }
+.verdict button {
+  min-height: 44px;
+  white-space: normal;
+}
+
 .playable { background: #43307a }
 
 @media (max-width: 640px) {
