@@ -11,10 +11,6 @@ There are ten floors, with longer and gappier figures as you climb, an attic wit
 
 It's written in Stet, and draws with HTML and SVG. Stet's pages are experimental, and this one has only been tried in Chromium.
 
-## An open question
-
-Should a nudge out of a dead end win the star back? The ticket says that the round goes on "as if I had knocked there in the first place", but doesn't name the rule that a star needs a round with no dead end. The page keeps that rule, so the dead end is lifted and the star stays lost. Otherwise one could nudge along the bar until no dead end was called, and get a hint for free.
-
 ## How to play
 
 - **Knock on a beat:** click it, or slide a finger to it and let go, or use ← → and Enter. Dashes show where the answer would land, and a cross where it would clash.
@@ -50,7 +46,7 @@ Earlier and Later are offered whenever there's a knock and the bar isn't full, i
 
 - The answer keeps its letter and color, and the broom goes to the new beat. The beats that it's leaving aren't in its way. Take back removes the nudged knock, and the one before it is then the latest.
 - If another answer is in the way, the bar and the broom stay as they are, and the page says "No room to nudge it there." At a dead end, it goes on to call the dead end too.
-- A nudge costs the star only if it makes a dead end, and never wins one back.
+- A nudge costs the star only if it makes a dead end. A nudge out of a dead end lifts the dead end, but doesn't win the star back.
 - It isn't a new knock, so the line about a damaged save or a bad link stays.
 
 ## The studio, guests and links
@@ -92,7 +88,7 @@ A save can be damaged, and then as little is lost as can be.
 - The page then says "Some saved progress couldn't be read." That line stays, through reloads too, until a knock is answered in any tab. It doesn't come back for the same damage.
 - The next save copies the damaged text to the key `progress.unread`, and only then writes over it.
 
-There are three limits. A browser that's killed, or two tabs that save in the same instant, may lose the latest save. While storage is full or refused, the page says so, and moves are kept only until a reload. And a tab that's still running a build from before the studio takes guests and the draft for damage, and leaves them only in `progress.unread` when it saves.
+There are three limits. A browser that's killed may lose several recent saves, and not only the latest, and two tabs that save in the same instant may lose one. While storage is full or refused, the page says so, and moves are kept only until a reload. And a tab that's still running a build from before the studio takes guests and the draft for damage, and leaves them only in `progress.unread` when it saves.
 
 ## The rules, and what's proved
 
