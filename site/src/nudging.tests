@@ -1,8 +1,8 @@
 // Nudging the latest knock by a beat.
 import test_tabs { BrowserTab, css, open_tab }
 import ./playing {
-  aim, bar, beats_with, follow_hints, go_to, heading, knock, label_of, play_figure, said,
-  visit_guest,
+  aim, bar, beats_with, follow_hints, go_to, heading, knock, label_of, open_phone, play_figure,
+  said, visit_guest,
 }
 
 with test_tabs
@@ -184,7 +184,8 @@ test "on a phone, both buttons share the screen with the bar and the message" {
 test "a short upright phone has room for a guest's heading and a long message, and for the rose" {
   set_time_limit(120s)
   (width, height) = each((320, 568), (375, 550), (390, 664))
-  tab = open_tab("/?bar=18&taps=1,5,9")
+  link = "/?bar=18&taps=1,5,9"
+  tab = if each(true, false) { open_phone(width, height, link) } else { open_tab(link) }
   tab.resize(width, height)
   tab.press("p")
   knock(tab, [1, 2, 4])

@@ -9,9 +9,12 @@ const settling_ms = 450.0
 var stirred_at = window.performance.now()
 
 task watch_scrolling {
-  // Only a finger or a wheel sets the page gliding. Listening where there's neither would move every
-  // test to Chromium, since the simulated browser has no scroll events.
-  if not Window.matches_media("(any-pointer: coarse)") { await Window.wait_for(["wheel", "touchstart"]) }
+  // Only a finger or a wheel sets the page gliding. Listening where there's neither would move
+  // every test to Chromium, since the simulated browser has no scroll events.
+  if not Window.matches_media("(any-pointer: coarse)") {
+    await Window.wait_for(["wheel", "touchstart"])
+  }
+
   window.on_scroll(_ => stir())
 
   // A page that's zoomed in can pan without the window scrolling.

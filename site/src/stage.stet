@@ -15,7 +15,9 @@ import ./words
 
 const stage_id = "stage"
 const narrow_window = "(max-width: 640px)"
-const sideways_window = "(max-height: 500px) and (orientation: landscape) and ((max-width: 940px) or (pointer: coarse))"
+
+const sideways_window =
+  "(max-height: 500px) and (orientation: landscape) and ((max-width: 940px) or (pointer: coarse))"
 
 var is_narrow = Window.matches_media(narrow_window)
 var is_sideways = Window.matches_media(sideways_window)
