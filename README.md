@@ -156,7 +156,11 @@ And these are proved in lodgers.stet, seeds.stet and timing.stet.
 - That a flat opens as its latest move left it, with two tabs and in the attic too. Random play is compared with what each tab showed, in returning.tests.
 - That choosing the open flat keeps a half-played round, and that pressing a control doesn't scroll the page.
 - That the page shows what the rules work out: the tiles, letters, preview, puffs, arcs, dancers, roses, stars and messages, and the broom's label for screen readers.
-- That all that play needs is in view in every flat, at five sizes of a phone held sideways, from 640 by 360 to 932 by 430.
+- That all that play needs is in view in every flat, at five sizes of a phone held sideways, from 640 by 360 to 932 by 430. With a touch screen, floor 10 or a guest is tried at 21 more, up to 1400 wide.
+- That the bar and every button fit an upright phone, in narrow.tests. A test can't set the browser's font size, so narrower screens stand for larger text. Sizes of 18 and 20 pixels were checked by hand.
+- That the party's sky and roof reach the picture's edges, and the whole rose shows.
+- That the picture and the slider ignore a press until the page has settled, and take one after half a second, in presses.tests. A test's finger can't flick or leave the page zoomed in, so stopping a real glide was checked by hand, with Chromium's emulated touch. Nothing has been tried on a real phone.
+- That a touch that scrolls from the slider leaves the draft alone.
 - That the eight answers' colors differ. The test reads them from style.css.
 - The pointer and touch, that the browser's frames drive the light, and that a knock in time falls on the lit beat. Every floor is played in time at the lively pace, with 200 ms to react.
 - Saving, reloading, two tabs at once, and storage that's full.
@@ -179,7 +183,7 @@ Everything is in site/src, with each file's tests and styles beside it.
 | The rules | figure, search, counting, round, play, progress, drafts, guest_book, links |
 | The cast | flats, neighbors, lodgers, seeds, guests, looks, voices |
 | Geometry, time and wording | layout, timing, choreography, ring, words |
-| State | game, saves, tempo |
+| State | game, saves, tempo, settling |
 | The page | app, billing, commentary, controls, building, help, notices, bookmark |
 | The studio | studio, guest_list, sharing |
 | The stage | stage, rooms, bar, plaster, troupe, dancer, sweeper |
