@@ -1,4 +1,4 @@
-import test_tabs { css, open_tab }
+import test_tabs { BrowserTab, css, open_tab, wait }
 import ./playing { bar, beats_with, follow_hints, go_to, heading, knock, label_of, said }
 
 with test_tabs
@@ -272,4 +272,37 @@ test "a floor that's finished while storage is full is saved with the next one" 
   tab.reload()
   expect label_of(tab, 1) == "Floor 1, Little Pip, starred"
   expect label_of(tab, 3) == "Floor 3, Mr. Finch, starred"
+}
+
+fn floors_dancing(tab: BrowserTab) -> List<Int> {
+  List
+    .filled_by(10, below => Int(below) + 1)
+    .filter(floor => tab.count(css(".storey[data-floor='{floor}'] .tapping")) == 1)
+}
+
+test "during the party, each floor's tenant dances to one answer, while the light moves" {
+  tab = open_tab("/")
+  tab.set_frame_rate(20)
+  knock(tab, [1, 3])
+
+  // A beat lasts 550 ms here, so each look is in the middle of one.
+  wait(275ms)
+  for _ in 0..6 {
+    expect floors_dancing(tab).is_empty()
+    wait(550ms)
+  }
+
+  knock(tab, [5])
+  dancing: List<List<Int>> = [[3, 6, 9], [1, 4, 7, 10], [2, 5, 8]]
+  for beat in 1..=6 {
+    expect beats_with(tab, ".party .petal.lit#") == [beat]
+    expect floors_dancing(tab) == dancing[(beat - 1) / 2]
+    wait(550ms)
+  }
+
+  tab.click(each("Still", "Studio"))
+  for _ in 0..6 {
+    expect floors_dancing(tab).is_empty()
+    wait(550ms)
+  }
 }

@@ -61,6 +61,17 @@ test "Start over brings the star back within reach, even from an empty bar" {
   expect said(tab) == "Every beat, once. The whole building is dancing! That earns a star."
 }
 
+test "Take back is highlighted just at a dead end" {
+  tab = open_tab("/")
+  knock(tab, [1])
+  expect tab.count(css(".urged")) == 0
+  expect tab.attribute("Take back", "class") == tab.attribute("Start over", "class")
+  knock(tab, [4])
+  expect tab.texts(css(".urged")) == ["Take back"]
+  tab.click("Earlier")
+  expect bar(tab) == "AABB.." and tab.count(css(".urged")) == 0
+}
+
 test "holding P down stops the light, and doesn't start it again" {
   tab = open_tab("/")
   tab.key_down("p")

@@ -183,3 +183,20 @@ test "a guest whose figure can't be played is lost alone, with its round" {
   tab.click("Studio")
   expect guests_listed(tab) == ["Yara Toe ★"] and draft_shown(tab) == "x...x..."
 }
+
+test "a guest's rose that had a hint gains no star from being rescued" {
+  tab = open_tab("/?bar=4&taps=1,2")
+  tab.click("Hint")
+  knock(tab, [1, 3])
+  save = tab.stored(:local, "progress") else panic("nothing was saved")
+  tab.store(:local, "progress", save[..save.size - 1])
+  for is_damaged in [true, false] {
+    tab.reload()
+    expect tells_of_loss(tab) == is_damaged
+    tab.click("Studio")
+    expect tab.name_of(css(".entry")) == "Otto Buffalo, taps on beats 1 and 2 of 4, finished"
+    expect guests_listed(tab) == ["Otto Buffalo"] and tab.count(css(".guests .keepsake")) == 1
+    go_to(tab, 1)
+    knock(tab, [1])
+  }
+}

@@ -2,6 +2,7 @@
 import test_tabs { BrowserTab, css, open_blank_tab, open_tab }
 import ./playing {
   bar, follow_hints, go_to, guests_listed, heading, knock, label_of, play_figure, remove_guest,
+  switch_taps,
 }
 
 with test_tabs
@@ -49,6 +50,19 @@ test "a guest that's removed and brought in again starts with nothing" {
   expect bar(tab) == "........"
   tab.click("Studio")
   expect guests_listed(tab) == ["Yara Toe"] and tab.count(css(".keepsake")) == 0
+}
+
+test "the list says that there's no guest yet just while it's empty" {
+  none_yet = "None yet. Play a figure, and a guest comes to dance it."
+  tab = open_tab("/")
+  tab.click("Studio")
+  expect tab.is_visible(none_yet)
+  switch_taps(tab, [2])
+  tab.click("Play")
+  tab.click("Studio")
+  expect not tab.is_visible(none_yet)
+  remove_guest(tab, "Esme Paddle")
+  expect tab.is_visible(none_yet)
 }
 
 test "another tab plays on with a removed guest, and its next move lists the guest again" {
