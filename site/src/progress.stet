@@ -2,6 +2,9 @@
 import json { Json }
 import ./drafts { Draft, first_draft }
 import ./figure { fills }
+import ./finishes {
+  Finish, FloorFinish, fills_its_bar, finish_of, has_star_for, record_finish, rose_of,
+}
 import ./flats { Flat, is_same_flat, neighbor_in }
 import ./guest_book { GuestBook, has_same_finish }
 import ./guests { Guest }
@@ -9,21 +12,6 @@ import ./neighbors { Floor, floors, living_on }
 import ./play { Play, is_fresh }
 import ./round { Round, can_be_played }
 import ./search { can_complete }
-
-// The knocks that last filled a floor's bar. A star is for doing so with no hint and no dead end.
-pub data Finish { floor: Int, knocks: List<Int>, has_star: Bool }
-pub Finish is Json
-
-spec fn fills_its_bar(finish: Finish) -> Bool {
-  Floor.of(finish.floor) is some(floor) and fills(living_on(floor).round.figure, finish.knocks)
-}
-
-fn Finish.is_sound(self) -> Bool {
-  claim result == fills_its_bar(self)
-
-  floor = Floor.of(@floor) else return false
-  Round.filled_by(living_on(floor).round.figure, @knocks) is not none
-}
 
 // A half-played round, as its latest move left it.
 pub data Kept { flat: Flat, knocks: List<Int>, is_flawless: Bool }
@@ -51,7 +39,7 @@ fn Kept.resumed(self) -> Play? {
 }
 
 pub type Progress {
-  finishes: List<Finish> = [],
+  finishes: List<FloorFinish> = [],
   pub readonly lodgers_met: u32 = 0,
   rounds: List<Kept> = [],
   latest_move: Flat? = none,
@@ -95,7 +83,7 @@ pub fn Progress.is_sound(self) -> Bool {
 
 // What's left of a damaged save, given the parts of it that could be read.
 pub fn Progress.salvaged(
-  finishes: [Finish],
+  finishes: [FloorFinish],
   lodgers_met: u32,
   rounds: [Kept],
   latest_move: Flat?,
@@ -199,17 +187,14 @@ pub fn Progress.remove_guest(edit self, guest: Guest) {
   @rounds.retain(kept => kept.flat != flat)
 }
 
-fn Progress.finish_on(self, floor: Floor) -> Finish? {
-  @finishes.last_where(finish => finish.floor == floor)
-}
-
 // Storage can hold anything, so a floor counts only if the knocks that were saved fill its bar.
 pub spec fn is_finished(progress: Progress, floor: Floor) -> Bool {
-  progress.finish_on(floor) is some(finish) and fills(living_on(floor).round.figure, finish.knocks)
+  finish_of(progress.finishes, floor) is some(finish)
+    and fills(living_on(floor).round.figure, finish.knocks)
 }
 
 pub spec fn is_starred(progress: Progress, floor: Floor) -> Bool {
-  is_finished(progress, floor) and progress.finish_on(floor)?.has_star == true
+  is_finished(progress, floor) and finish_of(progress.finishes, floor)?.has_star == true
 }
 
 // The round whose rose is shown on this floor.
@@ -218,17 +203,16 @@ pub fn Progress.finished_round(self, floor: Floor) -> Round? {
   claim if result is some(round) {
     round.figure == living_on(floor).round.figure
       and fills(round.figure, round.knocks)
-      and @finish_on(floor)?.knocks == round.knocks
+      and finish_of(@finishes, floor)?.knocks == round.knocks
   }
 
-  finish = try @finish_on(floor)
-  Round.filled_by(living_on(floor).round.figure, finish.knocks)
+  rose_of(@finishes, floor)
 }
 
 pub fn Progress.has_star(self, floor: Floor) -> Bool {
   claim result == is_starred(self, floor)
 
-  @finish_on(floor)?.has_star == true and @finished_round(floor) is not none
+  has_star_for(@finishes, floor)
 }
 
 // Does nothing unless the bar is full.
@@ -245,9 +229,9 @@ pub fn Progress.record(edit self, play: Play) {
   // That floor keeps this rose, and the others keep their own.
   claim every floor: Floor {
     if is_full and play.flat == :floor(floor) {
-      is_finished(self, floor) and @finish_on(floor)?.knocks == play.round.knocks
+      is_finished(self, floor) and finish_of(@finishes, floor)?.knocks == play.round.knocks
     } else {
-      @finish_on(floor) == old @finish_on(floor)
+      finish_of(@finishes, floor) == finish_of(old @finishes, floor)
     }
   }
 
@@ -272,11 +256,7 @@ pub fn Progress.record(edit self, play: Play) {
 
   if play.round.status() != :complete { return }
   match play.flat {
-    :floor(floor) => {
-      has_star = play.is_flawless or @has_star(floor)
-      @finishes.retain(finish => finish.floor != floor)
-      @finishes.push(Finish { floor, knocks: play.round.knocks, has_star })
-    }
+    :floor(floor) => record_finish(edit @finishes, floor, play.round.knocks, play.is_flawless)
     :attic(visit) => @lodgers_met = max(@lodgers_met, visit.saturating_add(1))
     :guest(guest) => @guests.record(guest, play.round.knocks, play.is_flawless)
   }

@@ -34,7 +34,7 @@ test "finishing with an earlier lodger doesn't lower the count" {
 }
 
 fn with_saved(take knocks: List<Int>) -> Progress {
-  Progress { finishes: [Finish { floor: 1, knocks, has_star: true }] }
+  Progress { finishes: [FloorFinish { floor: 1, knocks, has_star: true }] }
 }
 
 fn solved(flat: Flat) -> Play {
@@ -54,7 +54,7 @@ test "a real save is read, and can be added to" {
 }
 
 data AnySave {
-  finishes: List<Finish>,
+  finishes: List<FloorFinish>,
   lodgers_met: u32,
   rounds: List<(Place, List<Int>, Bool)>,
   latest_move: Place?,

@@ -1,9 +1,10 @@
 // Reads the text of a save, whole if it can be, and otherwise a part at a time.
 import json { Json }
 import ./drafts { Draft, first_draft }
+import ./finishes { FloorFinish, GuestFinish }
 import ./flats { Flat }
-import ./guest_book { GuestBook, GuestFinish, Listing }
-import ./progress { Finish, Kept, Progress }
+import ./guest_book { GuestBook, Listing }
+import ./progress { Kept, Progress }
 
 // Returns none if any of it is damaged. A name that isn't known may be a damaged one.
 pub fn read_whole(text: Str) -> Progress? {
@@ -15,7 +16,7 @@ pub fn read_whole(text: Str) -> Progress? {
 pub fn salvage(text: Str) -> Progress {
   objects = objects_in(text)
   Progress.salvaged(
-    objects.filter_map(object => json.try_decode<Finish>(object)),
+    objects.filter_map(object => json.try_decode<FloorFinish>(object)),
     member<u32>(text, "lodgers_met") else 0,
     objects.filter_map(object => json.try_decode<Kept>(object)),
     member<Flat>(text, "latest_move"),
