@@ -57,19 +57,20 @@ button[aria-current=true] { background-color: #874563 }
 }
 
 .name small { white-space: nowrap }
-.star { color: var(--gold) }
 
 .casement {
-  flex: none;
   width: 31px;
-  border-radius: 17px 17px 2px 2px;
   background: #2b2850;
   box-shadow: 0 0 0 2px #2a1729, 0 4px 0 0 #9c7390;
   transition: background 0.3s;
 }
 
-.tenant { opacity: 0.5 }
-[aria-current=true] .tenant, .finished .tenant { opacity: 1 }
+.storey :global(.tenant) {
+  opacity: 0.5;
+  transition: translate 0.15s, rotate 0.15s;
+}
+
+[aria-current=true] :global(.tenant), .finished :global(.tenant) { opacity: 1 }
 [aria-current=true] .casement { background: #6a68a8 }
 
 .finished .casement {
@@ -78,19 +79,14 @@ button[aria-current=true] { background-color: #874563 }
 }
 
 .storey .casement.tapping { background: #ffe2a0 }
-.tenant { transition: translate 0.15s, rotate 0.15s }
 
-.tapping .tenant {
+.tapping :global(.tenant) {
   opacity: 1;
   translate: 0 -5px;
   rotate: 12deg;
 }
 
-.keepsake {
-  --loop-width: 6;
-  flex: none;
-  width: 38px;
-}
+.keepsake { width: 38px }
 
 /* The studio is on the ground floor, behind an awning and a front door. */
 .street {

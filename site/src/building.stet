@@ -1,11 +1,10 @@
 // The front of the building, with a button for each floor. A finished floor has its light on.
 import ./bookmark { Bookmark }
-import ./dancer { Head }
 import ./flats { Flat }
 import ./game
+import ./keepsakes { Portrait, SmallRose, Star }
 import ./looks { Look }
 import ./neighbors { Floor, floors, living_on }
-import ./rose { Rose }
 import ./studio { focus_place }
 import ./tempo
 import ./words
@@ -77,14 +76,12 @@ view Storey(floor: Floor) {
     <Casement look={@neighbor.look} floor={floor}/>
     <span class="name">
       <small>
-        "Floor {floor}" if @has_star { <span class="star">" ★"</span> }
+        "Floor {floor}" if @has_star { <Star/> }
         if @is_marked { <Bookmark id="floor-{floor}-mark"/> }
       </small>
       {@neighbor.name}
     </span>
-    if @finished is some(round) {
-      <svg class="keepsake" viewBox="-142 -142 284 284"><Rose round={round}/></svg>
-    }
+    if @finished is some(round) { <SmallRose round={round} class="keepsake"/> }
   </button>
 }
 
@@ -95,12 +92,5 @@ view Casement(look: Look, floor: Floor) {
     and tempo.is_moving
     and game.round.tapper(tempo.lit_beat) == floor % game.round.knocks.size
 
-  <svg
-    class="casement voice-{floor % 7}"
-    class.tapping={@is_tapping}
-    viewBox="-25 -37 50 58"
-    style.color={look.skin.color}
-  >
-    <g class="tenant"><Head hat={look.hat}/></g>
-  </svg>
+  <Portrait look={look} class="casement voice-{floor % 7}" class.tapping={@is_tapping}/>
 }

@@ -43,27 +43,20 @@ li {
 
 .entry:hover { background: #3b3468 }
 
-.portrait {
-  flex: none;
+.likeness {
   width: 34px;
-  border-radius: 17px 17px 2px 2px;
   background: #6a68a8;
 }
 
 .about { flex: 1 }
 .about .mark { margin-inline-start: 10px }
-.star { color: var(--gold) }
 
 small {
   display: block;
   color: var(--dim);
 }
 
-.keepsake {
-  --loop-width: 6;
-  flex: none;
-  width: 48px;
-}
+.keepsake { width: 48px }
 
 .remove {
   flex: none;

@@ -1,10 +1,9 @@
 // The studio's list of guests.
 import widgets/dialog
 import ./bookmark { Bookmark }
-import ./dancer { Head }
 import ./game
 import ./guests { Guest, dancer_of }
-import ./rose { Rose }
+import ./keepsakes { Portrait, SmallRose, Star }
 import ./settling
 import ./studio { play }
 import ./words
@@ -52,19 +51,15 @@ view Entry(guest: Guest, place: Int) {
       aria-describedby={if @is_marked { "guest-{place}-mark" }}
       on.click={play(guest)}
     >
-      <svg class="portrait voice-0" viewBox="-25 -37 50 58" style.color={@dancer.look.skin.color}>
-        <Head hat={@dancer.look.hat}/>
-      </svg>
+      <Portrait look={@dancer.look} class="likeness voice-0"/>
       <span class="about">
         <strong>
-          {@dancer.name} if @has_star { <span class="star">" ★"</span> }
+          {@dancer.name} if @has_star { <Star/> }
         </strong>
         if @is_marked { <Bookmark id="guest-{place}-mark" class="mark"/> }
         <small>{words.figure_spelled(guest)}</small>
       </span>
-      if @finished is some(round) {
-        <svg class="keepsake" viewBox="-142 -142 284 284"><Rose round={round}/></svg>
-      }
+      if @finished is some(round) { <SmallRose round={round} class="keepsake"/> }
     </button>
     <button class="ghost remove" aria-label="Remove {@dancer.name}" on.click={ask_to_remove(guest)}>
       "Remove"
