@@ -1,5 +1,5 @@
 import test_tabs { BrowserTab, css, open_tab, wait }
-import ./playing { aim, bar, beats_with, go_to, knock, said }
+import ./playing { aim, bar, beats_with, broom, go_to, knock, said, wait_to_settle }
 
 with test_tabs
 
@@ -88,7 +88,7 @@ test "a hint or a clash is no longer shown once the bar has changed" {
 
 test "a click knocks on the beat under it, and a double click knocks only once" {
   tab = open_tab("/")
-  wait(500ms)
+  wait_to_settle()
   tab.point_at(css(".stage"), x_of(tab, 4), 300.0)
   expect beats_with(tab, ".preview # .free") == [4, 5]
   tab.double_click(css(".stage"))
@@ -97,7 +97,7 @@ test "a click knocks on the beat under it, and a double click knocks only once" 
 
 test "a finger can slide to its beat before it knocks" {
   tab = open_tab("/")
-  wait(500ms)
+  wait_to_settle()
   tab.finger_down(css(".stage"), x_of(tab, 1), 300.0)
   tab.finger_move(css(".stage"), x_of(tab, 3), 300.0)
   expect bar(tab) == "......"
@@ -107,7 +107,7 @@ test "a finger can slide to its beat before it knocks" {
 
 test "a right click, a press that leaves the stage, and a scroll don't knock" {
   tab = open_tab("/")
-  wait(500ms)
+  wait_to_settle()
   tab.right_click(css(".stage"))
   tab.point_at(css(".stage"), x_of(tab, 2), 300.0)
   tab.pointer_down()
@@ -123,7 +123,7 @@ test "the broom stands under the beat that it's aimed at" {
   tab = open_tab("/")
   aim(tab, 5)
   wait(1s)
-  expect tab.texts(css(".aim")) == ["5"]
+  expect broom(tab) == "5"
   expect (
     tab.bounding_box(css(".handle")).x - tab.bounding_box(css(".stage")).x - x_of(tab, 5)
   ).abs() < 5.0
@@ -161,7 +161,7 @@ test "the longest bar fits a phone, and a finger still finds its beat" {
   tab.resize(360, 740)
   go_to(tab, 10)
   expect not tab.overflows_horizontally(css("html"))
-  wait(500ms)
+  wait_to_settle()
   tile = tab.bounding_box(css(".tile[data-beat='30']"))
   tab.finger_down(css(".stage"), tile.x + tile.width / 2.0, 250.0)
   tab.finger_up()

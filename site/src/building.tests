@@ -1,5 +1,7 @@
 import test_tabs { BrowserTab, css, open_tab, wait }
-import ./playing { bar, beats_with, follow_hints, go_to, heading, knock, label_of, said }
+import ./playing {
+  bar, beats_with, follow_hints, go_to, heading, knock, label_of, said, saved, set_save,
+}
 
 with test_tabs
 
@@ -134,18 +136,14 @@ test "two tabs keep each other's floors, and their own rounds" {
 
 test "damaged storage is a fresh start" {
   tab = open_tab("/")
-  tab.store(
-    :local,
-    "progress",
-    each("nonsense", `{"finishes":[{"floor":1,"knocks":[99],"has_star":true}]}`),
-  )
+  set_save(tab, each("nonsense", `{"finishes":[{"floor":1,"knocks":[99],"has_star":true}]}`))
   tab.reload()
   expect heading(tab) == "Little Pip Floor 1" and label_of(tab, 1) == "Floor 1, Little Pip"
 }
 
 test "a star that's saved with damaged knocks doesn't go to a round with hints" {
   tab = open_tab("/")
-  tab.store(:local, "progress", `{"finishes":[{"floor":1,"knocks":[99],"has_star":true}]}`)
+  set_save(tab, `{"finishes":[{"floor":1,"knocks":[99],"has_star":true}]}`)
   tab.reload()
   follow_hints(tab)
   expect label_of(tab, 1) == "Floor 1, Little Pip, finished"
@@ -169,11 +167,11 @@ test "the way on leads to another lodger, even if the count hasn't gone up" {
   tab = open_tab("/")
   tab.click("Attic")
   follow_hints(tab)
-  tab.store(:local, "progress", none)
+  set_save(tab, none)
   tab.click("Meet a lodger")
   expect heading(tab) == "Sergeant Marlowe Lodger 2"
 
-  tab.store(:local, "progress", `{"lodgers_met":4294967295}`)
+  set_save(tab, `{"lodgers_met":4294967295}`)
   tab.click("Attic")
   follow_hints(tab)
   tab.click("Meet a lodger")
@@ -183,11 +181,7 @@ test "the way on leads to another lodger, even if the count hasn't gone up" {
 test "a rose that was saved for one floor doesn't pass for another's" {
   tab = open_tab("/")
   knocks = `"knocks":[0,2,4],"has_star":true`
-  tab.store(
-    :local,
-    "progress",
-    `{"finishes":[{"floor":1,` + knocks + `},{"floor":2,` + knocks + `}]}`,
-  )
+  set_save(tab, `{"finishes":[{"floor":1,` + knocks + `},{"floor":2,` + knocks + `}]}`)
   tab.reload()
   expect label_of(tab, 1) == "Floor 1, Little Pip, starred"
   expect label_of(tab, 2) == "Floor 2, Mrs. Okafor" and tab.count(css(".keepsake")) == 1
@@ -227,7 +221,7 @@ type Meanwhile = nothing | filled_here | filled_elsewhere | wiped
 test "choosing the flat that's marked as open keeps its half-played round, whatever is saved" {
   set_time_limit(120s)
   (tab, other) = (open_tab("/"), open_tab("/"))
-  tab.store(:local, "progress", `{"lodgers_met":1}`)
+  set_save(tab, `{"lodgers_met":1}`)
   flat = each(css(".storey[data-floor='2']"), css(".attic"))
   tab.click(flat)
   knock(tab, [1])
@@ -241,7 +235,7 @@ test "choosing the flat that's marked as open keeps its half-played round, whate
       other.click(flat)
       follow_hints(other)
     }
-    :wiped => tab.store(:local, "progress", none)
+    :wiped => set_save(tab, none)
   }
 
   before = (heading(tab), bar(tab), said(tab))
@@ -252,7 +246,7 @@ test "choosing the flat that's marked as open keeps its half-played round, whate
 test "a tab that missed another's save doesn't write over it" {
   tab = open_tab("/")
   theirs = `{"finishes":[{"floor":3,"knocks":[0,3,6,9],"has_star":true}],"lodgers_met":3}`
-  tab.store(:local, "progress", theirs, is_heard: false)
+  set_save(tab, theirs, is_heard: false)
   knock(tab, [1, 3, 5])
   tab.reload()
   expect label_of(tab, 1) == "Floor 1, Little Pip, starred"
@@ -265,7 +259,7 @@ test "a floor that's finished while storage is full is saved with the next one" 
   tab.set_storage_full(true)
   knock(tab, [1, 3, 5])
   expect label_of(tab, 1) == "Floor 1, Little Pip, starred"
-  expect tab.stored(:local, "progress") is none
+  expect saved(tab) is none
   tab.set_storage_full(false)
   go_to(tab, 3)
   knock(tab, [1, 4, 7, 10])

@@ -1,5 +1,5 @@
-import test_tabs { BrowserTab, css, open_tab, wait }
-import ./playing { bar, beats_with, go_to, knock, said }
+import test_tabs { BrowserTab, css, open_tab }
+import ./playing { bar, beats_with, go_to, knock, said, wait_for_animations, wait_for_scroll }
 
 with test_tabs
 
@@ -7,7 +7,7 @@ with test_tabs
 fn scroll_to_controls(tab: BrowserTab, window_height: Int) {
   row = tab.bounding_box(css(".controls"))
   tab.scroll_by(css(".stage"), 0.0, row.y + row.height + 20.0 - F64(window_height))
-  wait(300ms)
+  wait_for_scroll()
 }
 
 test "on a phone, two presses of Take back in the same place take back two knocks" {
@@ -39,7 +39,7 @@ test "no control moves the page when it's pressed, and each leaves the keys with
     scroll_to_controls(tab, height)
     before = tab.bounding_box(css(".stage"))
     tab.tap(css(".controls button", text: label))
-    wait(300ms)
+    wait_for_scroll()
     expect tab.bounding_box(css(".stage")) == before
     expect tab.is_focused(css(".stage"))
   }
@@ -101,7 +101,7 @@ test "on an upright phone, buttons step the broom and knock where it is, at any 
   go_to(tab, 10)
   for _ in 0..9 { tab.tap("Step right") }
   tab.tap("Knock here")
-  wait(500ms)
+  wait_for_animations()
   expect bar(tab) == ".A.......A.....A....A.....A....A...."
   expect tab.texts(css(".storey[data-floor='10'] .bookmark")) == ["half-played"]
   for box in tab.bounding_boxes(css(".socket, .commentary, .controls > button, .broom button")) {

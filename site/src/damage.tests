@@ -1,7 +1,8 @@
 // Opening the page on a save that's partly or wholly unreadable.
-import test_tabs { BrowserTab, css, open_blank_tab, open_tab }
+import test_tabs { BrowserTab, css, open_tab }
 import ./playing {
-  bar, draft_shown, go_to, guests_listed, heading, knock, label_of, play_figure, tells_of_loss,
+  bar, damage_save, draft_shown, go_to, guests_listed, heading, knock, label_of, open_on,
+  play_figure, saved, set_aside, set_save, tells_of_loss,
 }
 
 with test_tabs
@@ -11,13 +12,6 @@ const bad_finish = `{"floor":2,"knocks":"oops","has_star":true},`
 const damaged_save = `{"finishes":[{"floor":1,"knocks":[0,2,4],"has_star":true},`
   + bad_finish
   + `{"floor":3,"knocks":[0,3,6,9],"has_star":false}],"lodgers_met":4}`
-
-fn open_on(save: Str) -> BrowserTab {
-  tab = open_blank_tab()
-  tab.store(:local, "progress", save)
-  tab.visit("/")
-  tab
-}
 
 fn expect_the_rest(tab: BrowserTab) {
   expect label_of(tab, 1) == "Floor 1, Little Pip, starred"
@@ -36,7 +30,7 @@ test "one damaged finish costs only itself, and the page says so until the next 
   tab.reload()
   expect_the_rest(tab)
   expect bar(tab) == "A.A........." and not tells_of_loss(tab)
-  expect tab.stored(:local, "progress.unread") == damaged_save
+  expect set_aside(tab) == damaged_save
 }
 
 test "a save from before rounds were kept opens whole, with no word of a loss" {
@@ -44,7 +38,7 @@ test "a save from before rounds were kept opens whole, with no word of a loss" {
   expect_the_rest(tab)
   expect not tells_of_loss(tab)
   knock(tab, [1])
-  expect tab.stored(:local, "progress.unread") is none
+  expect set_aside(tab) is none
 }
 
 test "a save that can't be read at all is a fresh start, and the page says so" {
@@ -53,7 +47,7 @@ test "a save that can't be read at all is a fresh start, and the page says so" {
   expect heading(tab) == "Little Pip Floor 1" and tab.count(css(".finished")) == 0
   expect tells_of_loss(tab)
   knock(tab, [1])
-  expect tab.stored(:local, "progress.unread") == "nonsense"
+  expect set_aside(tab) == "nonsense"
 }
 
 // The parts of a save, each of which has to stand or fall alone. The # is where its value goes.
@@ -116,7 +110,7 @@ test "damage costs just the parts that it touches, and is told of and set aside"
   knock(tab, [1])
   tab.reload()
   expect parts_shown(tab) == unharmed and not tells_of_loss(tab)
-  expect tab.stored(:local, "progress.unread") == if harms.is_empty() { none } else { some(text) }
+  expect set_aside(tab) == if harms.is_empty() { none } else { some(text) }
 }
 
 test "the line stays through hints, clashes, visits and reloads, until a knock is answered" {
@@ -135,10 +129,10 @@ test "the line stays through hints, clashes, visits and reloads, until a knock i
 test "damage that a tab comes upon as it saves is set aside and told of, and costs nothing more" {
   tab = open_tab("/")
   go_to(tab, 2)
-  tab.store(:local, "progress", damaged_save, is_heard: false)
+  set_save(tab, damaged_save, is_heard: false)
   knock(tab, [1])
   expect_the_rest(tab)
-  expect tells_of_loss(tab) and tab.stored(:local, "progress.unread") == damaged_save
+  expect tells_of_loss(tab) and set_aside(tab) == damaged_save
 }
 
 test "while there's no room to set a damaged save aside, it isn't written over" {
@@ -148,12 +142,12 @@ test "while there's no room to set a damaged save aside, it isn't written over" 
   go_to(tab, 1)
   go_to(tab, 2)
   expect bar(tab) == "ABAB........" and not tells_of_loss(tab)
-  expect tab.stored(:local, "progress") == damaged_save
+  expect saved(tab) == damaged_save
   tab.set_storage_full(false)
   knock(tab, [5])
   tab.reload()
   expect_the_rest(tab)
-  expect bar(tab) == "ABABC.C....." and tab.stored(:local, "progress.unread") == damaged_save
+  expect bar(tab) == "ABABC.C....." and set_aside(tab) == damaged_save
 }
 
 test "a save from before the studio opens whole, with no guests and the first draft" {
@@ -166,7 +160,7 @@ test "a save from before the studio opens whole, with no guests and the first dr
   tab.click("Studio")
   expect draft_shown(tab) == "x..........." and guests_listed(tab).is_empty()
   tab.click("Beat 2")
-  expect not tells_of_loss(tab) and tab.stored(:local, "progress.unread") is none
+  expect not tells_of_loss(tab) and set_aside(tab) is none
 }
 
 test "a guest whose figure can't be played is lost alone, with its round" {
@@ -176,8 +170,7 @@ test "a guest whose figure can't be played is lost alone, with its round" {
   play_figure(tab, 8, [1, 5])
   knock(tab, [1, 2, 3, 4])
   tab.click("Back to the studio")
-  save = tab.stored(:local, "progress") else panic("nothing was saved")
-  tab.store(:local, "progress", save.replace("[0,4,8]", "[0,1,3]"))
+  damage_save(tab, save => save.replace("[0,4,8]", "[0,1,3]"))
   tab.reload()
   expect heading(tab) == "Little Pip Floor 1" and tells_of_loss(tab)
   tab.click("Studio")
@@ -188,8 +181,7 @@ test "a guest's rose that had a hint gains no star from being rescued" {
   tab = open_tab("/?bar=4&taps=1,2")
   tab.click("Hint")
   knock(tab, [1, 3])
-  save = tab.stored(:local, "progress") else panic("nothing was saved")
-  tab.store(:local, "progress", save[..save.size - 1])
+  damage_save(tab, save => save[..save.size - 1])
   for is_damaged in [true, false] {
     tab.reload()
     expect tells_of_loss(tab) == is_damaged

@@ -1,7 +1,7 @@
 // Plays the page beside a plain model of README.md's rules, which shares none of the game's code.
 // It checks what no claim covers: that the handlers make the right moves, and the page shows them.
 import test_tabs { BrowserTab, css, open_tab }
-import ./playing { go_to, heading, said }
+import ./playing { broom, go_to, heading, label_of, said, saved }
 
 table Home | floor: Int | tenant: Str   | beats: Int {
   pip      | 1          | "Little Pip"  | 6
@@ -88,26 +88,26 @@ fn Model.knock_on(edit self, tab: BrowserTab, beat: Int) {
 fn Model.can_nudge(self) -> Bool { @knocks.size > 0 and not @is_full() }
 
 fn Model.nudge_by(edit self, tab: BrowserTab, key: Str, shift: Int) {
-  broom = tab.texts(css(".aim"))
-  stored = tab.stored(:local, "progress")
+  aimed_at = broom(tab)
+  stored = saved(tab)
   tab.press(key)
   if @can_nudge() {
     var moved = @knocks
     beat = ((moved.pop() else panic("there's a knock")) + shift + @home.beats) % @home.beats
     moved.push(beat)
     if fits(@home, moved) {
-      expect tab.texts(css(".aim")) == ["{beat + 1}"]
+      expect broom(tab) == "{beat + 1}"
       @knocks = moved
       @remark = none
       if @is_stuck() { @slips += 1 }
       return @note_move()
     }
 
-    expect tab.texts(css(".aim")) == broom
+    expect broom(tab) == aimed_at
     @remark = "No room to nudge it there."
   }
 
-  expect tab.stored(:local, "progress") == stored
+  expect saved(tab) == stored
 }
 
 fn Model.make(edit self, tab: BrowserTab, move: Move) {
@@ -129,7 +129,7 @@ fn Model.make(edit self, tab: BrowserTab, move: Move) {
     :hint => {
       tab.press("h")
       if @is_full() or @is_stuck() { return }
-      beat = tab.texts(css(".aim"))[0].to_int() else panic("the broom has no number")
+      beat = broom(tab).to_int() else panic("the broom has no number")
       expect filling(@home, @knocks + [beat - 1]) is not none
       @remark = "{@home.tenant} whispers: try beat {beat}."
       @slips += 1
@@ -204,8 +204,7 @@ fn Model.expect_kept(self, tab: BrowserTab) {
       ""
     }
 
-    expect tab.attribute(css(".storey[data-floor='{home.floor}']"), "aria-label")
-      == "Floor {home.floor}, {home.tenant}{standing}"
+    expect label_of(tab, home.floor) == "Floor {home.floor}, {home.tenant}{standing}"
   }
 }
 

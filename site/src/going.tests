@@ -1,6 +1,6 @@
 // Going from one place to another, and where that leaves the focus and the page.
-import test_tabs { css, wait }
-import ./playing { heading, knock, open_phone }
+import test_tabs { css }
+import ./playing { heading, knock, open_phone, wait_for_scroll }
 
 with test_tabs
 
@@ -8,7 +8,7 @@ test "N leaves the page scrolled as it was, and the button brings the whole pict
   tab = open_phone(390, 664)
   knock(tab, [1, 3, 5])
   tab.scroll_by(css(".page"), 0.0, 300.0)
-  wait(300ms)
+  wait_for_scroll()
   expect tab.bounding_box(css(".page")).y == -300.0 and tab.bounding_box(css(".stage")).y < 0.0
   if each(true, false) {
     tab.press("n")

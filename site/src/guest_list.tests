@@ -2,7 +2,7 @@
 import test_tabs { BrowserTab, css, open_blank_tab, open_tab }
 import ./playing {
   bar, follow_hints, go_to, guests_listed, heading, knock, label_of, play_figure, remove_guest,
-  switch_taps,
+  saved, set_save, switch_taps,
 }
 
 with test_tabs
@@ -22,9 +22,9 @@ test "Remove asks first, and takes only that guest's rose and star" {
   expect guests_listed(tab) == ["Yara Toe", "Kofi Brush ★"]
   expect tab.count(css(".guests .keepsake")) == 1
 
-  before = (tab.screen(), tab.stored(:local, "progress"))
+  before = (tab.screen(), saved(tab))
   remove_guest(tab, "Kofi Brush", answer: "Keep")
-  expect (tab.screen(), tab.stored(:local, "progress")) == before
+  expect (tab.screen(), saved(tab)) == before
   remove_guest(tab, "Kofi Brush")
   tab.reload()
   expect heading(tab) == "Yara Toe Guest" and bar(tab) == ".A...A.."
@@ -92,7 +92,7 @@ test "Play and Remove in a tab that missed another's save don't write over it" {
   knocks = `"knocks":[0,1],"has_star":true`
   figure = `{"beats":4,"taps":[0,2]}`
   theirs = `{"guests":{"listings":[{"listed":#}],"roses":[{"guest":#,` + knocks + `}]}}`
-  tab.store(:local, "progress", theirs.replace("#", figure), is_heard: false)
+  set_save(tab, theirs.replace("#", figure), is_heard: false)
   if each(true, false) { tab.click("Play") } else { remove_guest(tab, "Yara Toe") }
   tab.reload()
   tab.click("Studio")

@@ -1,6 +1,6 @@
 // The keys that move along the bar and knock.
-import test_tabs { css, open_tab }
-import ./playing { bar, saved }
+import test_tabs { open_tab }
+import ./playing { bar, broom, saved }
 
 with test_tabs
 
@@ -10,7 +10,7 @@ test "with Ctrl, Meta or Alt held, the arrows, Enter and Space leave the broom a
   tab.press("left")
   for key in ["right", "enter", "space"] {
     tab.press("{held}+{key}")
-    expect tab.texts(css(".aim")) == ["6"] and bar(tab) == "......" and saved(tab) is none
+    expect broom(tab) == "6" and bar(tab) == "......" and saved(tab) is none
   }
 
   tab.press("enter")

@@ -1,13 +1,11 @@
 // Nudging the latest knock by a beat.
 import test_tabs { BrowserTab, css, open_tab }
 import ./playing {
-  aim, bar, beats_with, follow_hints, go_to, heading, knock, label_of, open_phone, play_figure,
-  said, visit_guest,
+  aim, bar, beats_with, broom, damage_save, follow_hints, go_to, heading, knock, label_of,
+  open_phone, play_figure, said, saved, visit_guest,
 }
 
 with test_tabs
-
-fn broom(tab: BrowserTab) -> Text { tab.texts(css(".aim")).join("") }
 
 fn offered(tab: BrowserTab) -> List<Text> { tab.texts(css("button.nudge:enabled")) }
 
@@ -74,10 +72,10 @@ test "a refused nudge leaves the broom alone, and doesn't replace another tab's 
   knock(idle, [1, 3])
   aim(idle, 6)
   knock(busy, [2])
-  save = busy.stored(:local, "progress")
+  save = saved(busy)
   idle.press("e")
   expect bar(idle) == "AABB.." and broom(idle) == "6" and said(idle) == "No room to nudge it there."
-  expect idle.stored(:local, "progress") == save
+  expect saved(idle) == save
 }
 
 test "a nudge can make a dead end, and nudging out of one doesn't win the star back" {
@@ -150,8 +148,7 @@ test "a nudge is a move, so a reload opens its flat" {
 test "a nudge isn't a new knock, so the lines about a damaged save and a bad link stay" {
   tab = open_tab("/")
   knock(tab, [1])
-  save = tab.stored(:local, "progress") else panic("nothing was saved")
-  tab.store(:local, "progress", save.replace("finishes", "oops"))
+  damage_save(tab, save => save.replace("finishes", "oops"))
   tab.visit("/?bar=12")
   tab.press("l")
   expect bar(tab) == ".AA..."

@@ -1,5 +1,5 @@
 // Helpers that play the page as a person would, and read back what it shows.
-import test_tabs { BrowserTab, css, open_blank_tab }
+import test_tabs { BrowserTab, css, open_blank_tab, wait }
 import ./sharing { Copier }
 
 // A clipboard that won't copy.
@@ -19,7 +19,39 @@ pub fn open_phone(width: Int, height: Int, address: Str = "/") -> BrowserTab {
   tab
 }
 
+// A new tab, in a browser that has this text saved.
+pub fn open_on(save: Str) -> BrowserTab {
+  tab = open_blank_tab()
+  set_save(tab, save)
+  tab.visit("/")
+  tab
+}
+
 pub fn saved(tab: BrowserTab) -> Text? { tab.stored(:local, "progress") }
+
+// The text of a damaged save, once the page has copied it to safety.
+pub fn set_aside(tab: BrowserTab) -> Text? { tab.stored(:local, "progress.unread") }
+
+// The page takes this for another tab's save, which it may miss.
+pub fn set_save(tab: BrowserTab, save: Str?, is_heard: Bool = true) {
+  tab.store(:local, "progress", save, is_heard: is_heard)
+}
+
+pub fn damage_save(tab: BrowserTab, damaged: fn(Str) -> Text) {
+  set_save(tab, damaged(saved(tab) else panic("nothing was saved")))
+}
+
+// The picture and the slider ignore a press until then. See settling.stet.
+pub fn wait_to_settle() { wait(500ms) }
+
+// After a knock, the broom jumps and the new tiles bounce into place.
+pub fn wait_for_animations() { wait(500ms) }
+
+// This is long enough for the page to have moved, if it's going to.
+pub fn wait_for_scroll() { wait(300ms) }
+
+// The number of the beat that the broom is under.
+pub fn broom(tab: BrowserTab) -> Text { tab.texts(css(".aim")).join("") }
 
 // Walks the broom to a beat, which is counted from 1, with the arrow keys.
 pub fn aim(tab: BrowserTab, beat: Int) {

@@ -1,7 +1,10 @@
 // Presses that were meant for something else, and land on the picture or the slider.
 import test_tabs { BrowserTab, css, open_tab, wait }
 import ./layout { Point }
-import ./playing { Refusing, bar, draft_shown, go_to, knock, open_phone, said, saved, switch_taps }
+import ./playing {
+  Refusing, bar, broom, draft_shown, go_to, knock, open_phone, said, saved, switch_taps,
+  wait_to_settle,
+}
 import ./sharing { Copier }
 
 with test_tabs
@@ -45,7 +48,7 @@ test "a double click on Play or on a guest's row doesn't knock, and quick clicks
   tab.click("Studio")
   tab.double_click(css(".guests .entry"))
   expect bar(tab) == "AA.........."
-  wait(500ms)
+  wait_to_settle()
   for beat in [3, 5, 7, 9, 11] {
     press(tab, :mouse, middle_of_beat(tab, beat))
     wait(100ms)
@@ -85,13 +88,13 @@ test "a double click on Back to the broom only closes the instructions" {
 
 // Call this just as the picture comes to rest, with an empty bar.
 fn expect_picture_to_settle(tab: BrowserTab, pointer: Pointer) {
-  (empty, save, aim) = (bar(tab), saved(tab), tab.texts(css(".aim")))
+  (empty, save, aim) = (bar(tab), saved(tab), broom(tab))
   for beat in [2, 5, 4] {
     press(tab, pointer, middle_of_beat(tab, beat))
     expect bar(tab) == empty and saved(tab) == save
 
     // A mouse moves the broom just by passing over the picture.
-    if pointer == :finger { expect tab.texts(css(".aim")) == aim }
+    if pointer == :finger { expect broom(tab) == aim }
     wait(if beat == 4 { 100ms } else { 200ms })
   }
 
@@ -185,7 +188,7 @@ test "a press that came too soon doesn't knock, however long it's held" {
   wait(1s)
   tab.finger_move(css(".stage"), 300.0, 100.0)
   tab.finger_up()
-  expect bar(tab) == "............" and tab.texts(css(".aim")) == ["1"]
+  expect bar(tab) == "............" and broom(tab) == "1"
 }
 
 test "the keys and buttons don't wait for the page to settle" {
@@ -232,7 +235,7 @@ test "a touch that stops the gliding page doesn't knock, and one half a second l
   glide(tab, tab.bounding_box(css(".stage")).y + 100.0)
   press(tab, :finger, middle_of_beat(tab, 4))
   expect bar(tab) == "AA...." and saved(tab) == save
-  wait(500ms)
+  wait_to_settle()
   press(tab, :finger, middle_of_beat(tab, 3))
   expect bar(tab) == "AABB.."
   knock(tab, [5])
@@ -296,12 +299,12 @@ test "after a phone is turned, a finger still finds its beat, and the broom's bu
   go_to(tab, 2)
   knock(tab, [1])
   tab.resize(844, 390)
-  wait(500ms)
+  wait_to_settle()
   press(tab, :finger, middle_of_beat(tab, 2))
   expect bar(tab) == "ABAB........" and not tab.is_visible("Knock here")
   expect tab.attribute(css(".stage > svg"), "viewBox") == "0 96 960 288"
   tab.resize(390, 844)
-  wait(500ms)
+  wait_to_settle()
   press(tab, :finger, middle_of_beat(tab, 5))
   expect bar(tab) == "ABABC.C....." and tab.is_visible("Knock here")
   expect tab.attribute(css(".stage > svg"), "viewBox") == "0 0 480 480"

@@ -1,6 +1,6 @@
 // Leaving a half-played round, by another flat or a reload, and coming back to it.
 import test_tabs { BrowserTab, css, open_tab }
-import ./playing { bar, follow_hints, go_to, heading, knock, label_of, said }
+import ./playing { bar, broom, follow_hints, go_to, heading, knock, label_of, said }
 
 with test_tabs
 
@@ -225,7 +225,7 @@ test "while storage is full, a round is kept through a visit, and saved with a l
   knock(tab, [2])
   go_to(tab, 3)
   go_to(tab, 1)
-  expect bar(tab) == ".AA..." and tab.texts(css(".aim")) == ["2"]
+  expect bar(tab) == ".AA..." and broom(tab) == "2"
   tab.set_storage_full(false)
   go_to(tab, 3)
   knock(tab, [1])

@@ -1,13 +1,14 @@
-fn round_of(beats: Size, score: Str, knocks: [Int]) -> Round {
-  figure = Figure.read(beats, score) else panic("not a figure")
-  var round = Round.of(figure) else panic("the figure can't fill its bar")
+import ./figure { figure_of }
+
+pub fn round_of(beats: Size, score: Str, knocks: [Int]) -> Round {
+  var round = Round.of(figure_of(beats, score)) else panic("the figure can't fill its bar")
   for beat in knocks { expect round.knock(beat) == :answered }
 
   round
 }
 
 test "a figure that can't fill its bar has no round" {
-  expect Round.of(Figure.read(6, "x.x") else panic("not a figure")) is none
+  expect Round.of(figure_of(6, "x.x")) is none
 }
 
 test "knocks from storage make a round only if they fill the bar" {

@@ -1,26 +1,24 @@
-fn figure(beats: Size, score: Str) -> Figure {
-  Figure.read(beats, score) else panic("not a figure")
-}
+import ./figure { figure_of }
 
 test "the search finds the knocks that are missing" {
-  expect completion(figure(6, "xx"), [1]) == some([5, 3])
-  expect completion(figure(8, "x.x"), [0, 1, 4]) == some([5])
-  expect completion(figure(6, "xx"), [0, 2, 4]) == some([])
+  expect completion(figure_of(6, "xx"), [1]) == some([5, 3])
+  expect completion(figure_of(8, "x.x"), [0, 1, 4]) == some([5])
+  expect completion(figure_of(6, "xx"), [0, 2, 4]) == some([])
 }
 
 test "a lone empty beat can't be filled by two taps" {
-  expect completion(figure(6, "xx"), [0, 3]) is none
+  expect completion(figure_of(6, "xx"), [0, 3]) is none
 }
 
 test "a dead end is found while there's still room for more knocks" {
-  pair = figure(8, "xx")
+  pair = figure_of(8, "xx")
   expect pair.has_room([0, 3], 5)
   expect completion(pair, [0, 3]) is none
 }
 
 test "some figures can't fill their bar at all" {
-  expect completion(figure(6, "xx.x"), []) is none
-  expect completion(figure(6, "x.x"), []) is none
+  expect completion(figure_of(6, "xx.x"), []) is none
+  expect completion(figure_of(6, "x.x"), []) is none
 }
 
 // The plain way to find out, which tries every set of further knocks, each as the bits of a number.

@@ -1,7 +1,7 @@
 import test_tabs { BrowserTab, css, open_tab }
 import ./playing {
-  Refusing, bar, draft_shown, go_to, guests_listed, heading, knock, make_up, play_figure,
-  remove_guest,
+  Refusing, bar, broom, draft_shown, go_to, guests_listed, heading, knock, play_figure,
+  remove_guest, saved,
 }
 
 fn refuses_link(tab: BrowserTab) -> Bool { tab.is_visible("That link's figure can't be played.") }
@@ -23,7 +23,7 @@ test "a copied link brings the same guest, with what each browser has kept for i
   expect guests_listed(friend) == ["Femi Riff"] and draft_shown(friend) == "x..........."
 
   tab.visit(link)
-  expect bar(tab) == "A...A...A........." and tab.texts(css(".aim")) == ["1"]
+  expect bar(tab) == "A...A...A........." and broom(tab) == "1"
   go_to(tab, 4)
   knock(tab, [13])
   tab.reload()
@@ -82,10 +82,10 @@ test "a bad link opens the page as usual, and its line goes once play goes on" w
   tab = open_tab("/")
   go_to(tab, 3)
   knock(tab, [1])
-  save = tab.stored(:local, "progress")
+  save = saved(tab)
   tab.visit("/?bar=12&taps=1,2,4")
   knock(tab, [1])
-  expect bar(tab) == "A...AA......" and refuses_link(tab) and tab.stored(:local, "progress") == save
+  expect bar(tab) == "A...AA......" and refuses_link(tab) and saved(tab) == save
   match each(0..4) {
     0 => knock(tab, [4])
     1 => go_to(tab, 2)

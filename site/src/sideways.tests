@@ -1,6 +1,9 @@
 // What's in view on a phone that's held sideways.
 import test_tabs { BoundingBox, BrowserTab, css, open_tab, wait }
-import ./playing { bar, beats_with, follow_hints, go_to, knock, open_phone, said }
+import ./playing {
+  bar, beats_with, damage_save, follow_hints, go_to, knock, open_phone, said, wait_for_animations,
+  wait_for_scroll, wait_to_settle,
+}
 
 with test_tabs
 
@@ -39,7 +42,7 @@ test "a dead end's message and the buttons are on the screen with the bar" {
   (tab, window) = open_at(width, height)
   go_to(tab, 6)
   knock(tab, [1, 4])
-  wait(500ms)
+  wait_for_animations()
   expect said(tab).starts_with("Dead end")
   expect tab.count(css(".socket")) == 24 and tab.count(css(".controls > button")) == 6
   expect_in_view(tab, window, ".socket")
@@ -84,8 +87,7 @@ test "a reload opens with it all in view, and a word of lost progress covers non
   (tab, window) = open_at(width, height)
   go_to(tab, 6)
   knock(tab, [1, 4])
-  save = tab.stored(:local, "progress") else panic("nothing was saved")
-  tab.store(:local, "progress", save.replace("finishes", "oops"))
+  damage_save(tab, save => save.replace("finishes", "oops"))
   tab.reload()
   expect said(tab).starts_with("Dead end")
   expect_in_view(tab, window, ".socket, .loss")
@@ -96,11 +98,11 @@ test "choosing a flat brings it all back from part way down the page, and a fing
   (width, height) = each((844, 390), (740, 360))
   (tab, window) = open_at(width, height)
   tab.scroll_by(css(".stage"), 0.0, each(90.0, 200.0))
-  wait(300ms)
+  wait_for_scroll()
   expect tab.bounding_box(css(".stage")).y < 0.0
   tab.tap("Attic")
   expect_in_view(tab, window, ".socket")
-  wait(500ms)
+  wait_to_settle()
   (stage, tile) = (tab.bounding_box(css(".stage")), tab.bounding_box(css(".tile[data-beat='30']")))
   tab.finger_down(css(".stage"), tile.x + tile.width / 2.0 - stage.x, tile.y - stage.y)
   tab.finger_up()

@@ -1,7 +1,7 @@
-import test_tabs { BrowserTab, css, open_blank_tab, open_tab, wait }
+import test_tabs { BrowserTab, css, open_tab }
 import ./playing {
-  bar, draft_shown, go_to, heading, knock, make_up, open_phone, saved, set_bar, switch_taps,
-  tells_of_loss, verdict,
+  bar, draft_shown, go_to, heading, knock, make_up, open_on, open_phone, saved, set_aside, set_bar,
+  switch_taps, tells_of_loss, verdict, wait_to_settle,
 }
 
 with test_tabs
@@ -64,7 +64,7 @@ test "the draft can be edited by keyboard, within its limits, and beat 1 stays a
 test "sliding too far and back drops no taps" {
   tab = open_tab("/")
   make_up(tab, 12, [1, 12])
-  wait(500ms)
+  wait_to_settle()
   slider = tab.bounding_box("Beats in the bar")
   tab.point_at("Beats in the bar", slider.width / 4.0, slider.height / 2.0)
   tab.pointer_down()
@@ -88,7 +88,7 @@ fn x_of(tab: BrowserTab, beats: Int) -> F64 {
 fn open_draft_on_phone(width: Int, height: Int) -> BrowserTab {
   tab = open_phone(width, height)
   make_up(tab, 18, [1, 5, 9])
-  wait(500ms)
+  wait_to_settle()
   tab
 }
 
@@ -105,7 +105,7 @@ test "a swipe up from the slider scrolls and leaves the draft, and a slide along
   tab.reload()
   tab.click("Studio")
   expect_draft(tab, "x...x...x.........")
-  wait(500ms)
+  wait_to_settle()
   tab.finger_down("Beats in the bar", x_of(tab, 18), 12.0)
   tab.finger_move("Beats in the bar", x_of(tab, 8), 12.0)
   tab.finger_up()
@@ -132,7 +132,7 @@ test "a touch that the browser takes over changes nothing, and the slider works 
     }
 
     if takeover != :interruption { tab.finger_up() }
-    wait(500ms)
+    wait_to_settle()
     expect_draft(tab, "x...x...x.........")
     expect saved(tab) == save
   }
@@ -180,15 +180,13 @@ test "two tabs share the draft, and editing it loses nothing that the other has 
 
 test "editing the draft sets a damaged save aside, and the line about it stays" {
   damaged = `{"lodgers_met":4,"finishes":"oops","draft":{"beats":6,"taps":[0,3]}}`
-  tab = open_blank_tab()
-  tab.store(:local, "progress", damaged)
-  tab.visit("/")
+  tab = open_on(damaged)
   tab.click("Studio")
   switch_taps(tab, [2])
   expect draft_shown(tab) == "xx.x.." and tells_of_loss(tab)
   tab.reload()
   expect tab.texts(css(".attic small")) == ["4 lodgers met"] and tells_of_loss(tab)
-  expect tab.stored(:local, "progress.unread") == damaged
+  expect set_aside(tab) == damaged
 }
 
 test "on a phone, every beat is at least 32 pixels each way, and nothing scrolls sideways" {

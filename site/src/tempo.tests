@@ -64,6 +64,8 @@ test "an answer shakes plaster loose on its own beats, lap after lap" {
   tab = open_tab("/")
   knock(tab, [3])
   expect beats_with(tab, ".puff.voice-0#") == [3, 4]
+
+  // The waits add up to a lap. They end before the first tap, between the two, and after both.
   for _ in 0..4 {
     wait(1100ms)
     expect beats_with(tab, ".puff# .burst").is_empty()
