@@ -1,12 +1,10 @@
-import test_tabs { BrowserTab, css, open_tab, wait }
+import test_tabs { css, open_tab, wait }
+import ./measuring {
+  in_line_with, middle_of_beat, move_mouse, press, put_finger, scrolls_sideways, slide_finger,
+}
 import ./playing { aim, bar, beats_with, broom, go_to, knock, said, wait_to_settle }
 
 with test_tabs
-
-// How far across the stage the middle of a beat is, in pixels, on the first floor's bar of six.
-fn x_of(tab: BrowserTab, beat: Int) -> F64 {
-  tab.bounding_box(css(".stage")).width * (40.0 + (F64(beat) - 0.5) * 880.0 / 6.0) / 960.0
-}
 
 test "each knock is answered, around the end of the bar too, until every beat is filled" {
   tab = open_tab("/")
@@ -89,7 +87,7 @@ test "a hint or a clash is no longer shown once the bar has changed" {
 test "a click knocks on the beat under it, and a double click knocks only once" {
   tab = open_tab("/")
   wait_to_settle()
-  tab.point_at(css(".stage"), x_of(tab, 4), 300.0)
+  move_mouse(tab, in_line_with(tab, 4, 300.0))
   expect beats_with(tab, ".preview # .free") == [4, 5]
   tab.double_click(css(".stage"))
   expect bar(tab) == "...AA."
@@ -98,8 +96,8 @@ test "a click knocks on the beat under it, and a double click knocks only once" 
 test "a finger can slide to its beat before it knocks" {
   tab = open_tab("/")
   wait_to_settle()
-  tab.finger_down(css(".stage"), x_of(tab, 1), 300.0)
-  tab.finger_move(css(".stage"), x_of(tab, 3), 300.0)
+  put_finger(tab, in_line_with(tab, 1, 300.0))
+  slide_finger(tab, in_line_with(tab, 3, 300.0))
   expect bar(tab) == "......"
   tab.finger_up()
   expect bar(tab) == "..AA.."
@@ -109,12 +107,12 @@ test "a right click, a press that leaves the stage, and a scroll don't knock" {
   tab = open_tab("/")
   wait_to_settle()
   tab.right_click(css(".stage"))
-  tab.point_at(css(".stage"), x_of(tab, 2), 300.0)
+  move_mouse(tab, in_line_with(tab, 2, 300.0))
   tab.pointer_down()
   tab.hover(css("h1"))
   tab.pointer_up()
-  tab.finger_down(css(".stage"), x_of(tab, 2), 300.0)
-  tab.finger_move(css(".stage"), x_of(tab, 2), 100.0)
+  put_finger(tab, in_line_with(tab, 2, 300.0))
+  slide_finger(tab, in_line_with(tab, 2, 100.0))
   tab.finger_up()
   expect bar(tab) == "......"
 }
@@ -124,9 +122,7 @@ test "the broom stands under the beat that it's aimed at" {
   aim(tab, 5)
   wait(1s)
   expect broom(tab) == "5"
-  expect (
-    tab.bounding_box(css(".handle")).x - tab.bounding_box(css(".stage")).x - x_of(tab, 5)
-  ).abs() < 5.0
+  expect (tab.bounding_box(css(".handle")).x - middle_of_beat(tab, 5).x).abs() < 5.0
 }
 
 test "the heading spells out the neighbor's figure" {
@@ -160,11 +156,9 @@ test "the longest bar fits a phone, and a finger still finds its beat" {
   tab = open_tab("/")
   tab.resize(360, 740)
   go_to(tab, 10)
-  expect not tab.overflows_horizontally(css("html"))
+  expect not scrolls_sideways(tab)
   wait_to_settle()
-  tile = tab.bounding_box(css(".tile[data-beat='30']"))
-  tab.finger_down(css(".stage"), tile.x + tile.width / 2.0, 250.0)
-  tab.finger_up()
+  press(tab, :finger, in_line_with(tab, 30, 250.0))
   expect beats_with(tab, ".puff#") == [5, 11, 16, 22, 30, 36]
 }
 

@@ -1,4 +1,5 @@
 import test_tabs { BrowserTab, css, open_tab }
+import ./measuring { expect_inside, scrolls_sideways, stage_box, window_of }
 import ./playing { bar, beats_with, go_to, knock, said, wait_for_animations, wait_for_scroll }
 
 with test_tabs
@@ -37,10 +38,10 @@ test "no control moves the page when it's pressed, and each leaves the keys with
     tab.press("r")
     tab.press("enter")
     scroll_to_controls(tab, height)
-    before = tab.bounding_box(css(".stage"))
+    before = stage_box(tab)
     tab.tap(css(".controls button", text: label))
     wait_for_scroll()
-    expect tab.bounding_box(css(".stage")) == before
+    expect stage_box(tab) == before
     expect tab.is_focused(css(".stage"))
   }
 }
@@ -104,11 +105,8 @@ test "on an upright phone, buttons step the broom and knock where it is, at any 
   wait_for_animations()
   expect bar(tab) == ".A.......A.....A....A.....A....A...."
   expect tab.texts(css(".storey[data-floor='10'] .bookmark")) == ["half-played"]
-  for box in tab.bounding_boxes(css(".socket, .commentary, .controls > button, .broom button")) {
-    expect 0.0 <= box.y and box.y + box.height <= 844.0
-  }
-
-  expect not tab.overflows_horizontally(css("html"))
+  expect_inside(tab, ".socket, .commentary, .controls > button, .broom button", window_of(390, 844))
+  expect not scrolls_sideways(tab)
 }
 
 test "the broom steps around the ends of the bar, and its buttons show only on an upright phone" {

@@ -1,13 +1,14 @@
 // What fits across a narrow phone that's held upright.
-import test_tabs { BrowserTab, css }
+import test_tabs { BoundingBox, BrowserTab, css }
+import ./measuring { is_between_sides, is_inside, scrolls_sideways, window_of }
 import ./playing { follow_hints, go_to, knock, make_up, open_phone }
 
 with test_tabs
 
-fn expect_to_fit(tab: BrowserTab, width: Int) {
-  expect not tab.overflows_horizontally(css("html"))
+fn expect_to_fit(tab: BrowserTab, window: BoundingBox) {
+  expect not scrolls_sideways(tab)
   for box in tab.bounding_boxes(css("button, input, .stage, .socket")) {
-    expect 0.0 <= box.x and box.x + box.width <= F64(width)
+    expect is_between_sides(box, window)
   }
 
   expect not tab.overflows_horizontally(css("button, .commentary"))
@@ -17,9 +18,9 @@ test "at 320 by 568, the whole bar, the message, Earlier and Later are on the fi
   tab = open_phone(320, 568)
   go_to(tab, 10)
   knock(tab, [11])
-  expect_to_fit(tab, 320)
+  expect_to_fit(tab, window_of(320, 568))
   boxes = tab.bounding_boxes(css(".socket, .commentary, .nudge"))
-  expect boxes.size == 39 and boxes.all(box => 0.0 <= box.y and box.y + box.height <= 568.0)
+  expect boxes.size == 39 and boxes.all(box => is_inside(box, window_of(320, 568)))
 }
 
 // A test can't set the browser's font size. Text of 20 pixels on a screen of 320, 360 or 390 is as
@@ -27,7 +28,7 @@ test "at 320 by 568, the whole bar, the message, Earlier and Later are on the fi
 fn expect_to_fit_every_phone(tab: BrowserTab) {
   for width in [256, 288, 312, 320, 344, 353, 360, 390] {
     tab.resize(width, 700)
-    expect_to_fit(tab, width)
+    expect_to_fit(tab, window_of(width, 700))
   }
 }
 

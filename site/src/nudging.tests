@@ -1,5 +1,6 @@
 // Nudging the latest knock by a beat.
-import test_tabs { BrowserTab, css, open_tab }
+import test_tabs { BoundingBox, BrowserTab, css, open_tab }
+import ./measuring { expect_inside, scrolls_sideways, stage_box, window_of }
 import ./playing {
   aim, bar, beats_with, broom, damage_save, follow_hints, go_to, heading, knock, label_of,
   open_phone, play_figure, said, saved, visit_guest,
@@ -156,13 +157,10 @@ test "a nudge isn't a new knock, so the lines about a damaged save and a bad lin
     == ["Some saved progress couldn't be read.", "That link's figure can't be played."]
 }
 
-fn expect_on_screen(tab: BrowserTab, height: Int) {
-  for box in tab.bounding_boxes(css(".socket, .commentary, .nudge")) {
-    expect 0.0 <= box.y and box.y + box.height <= F64(height)
-  }
-
+fn expect_on_screen(tab: BrowserTab, window: BoundingBox) {
+  expect_inside(tab, ".socket, .commentary, .nudge", window)
   expect tab.bounding_boxes(css(".nudge")).all(box => box.width >= 44.0 and box.height >= 44.0)
-  expect not tab.overflows_horizontally(css("html"))
+  expect not scrolls_sideways(tab)
 }
 
 test "on a phone, both buttons share the screen with the bar and the message" {
@@ -172,10 +170,10 @@ test "on a phone, both buttons share the screen with the bar and the message" {
   tab.set_frame_rate(4)
   go_to(tab, 10)
   knock(tab, [11])
-  expect_on_screen(tab, height)
+  expect_on_screen(tab, window_of(width, height))
   tab.tap("Earlier")
   expect bar(tab) == ".A.......A.....A....A.....A....A...."
-  expect_on_screen(tab, height)
+  expect_on_screen(tab, window_of(width, height))
 }
 
 test "a short upright phone has room for a guest's heading and a long message, and for the rose" {
@@ -189,16 +187,12 @@ test "a short upright phone has room for a guest's heading and a long message, a
   tab.press("l")
   expect said(tab).starts_with("No room to nudge it there. Dead end")
   expect tab.bounding_box(css("h1")).y >= 0.0
-  expect_on_screen(tab, height)
+  expect_on_screen(tab, window_of(width, height))
 
   tab.press("z")
   follow_hints(tab)
-  stage = tab.bounding_box(css(".stage"))
-  beads = tab.bounding_boxes(css(".bead"))
-  expect beads.size == 18
-  for bead in beads {
-    expect stage.y <= bead.y and bead.y + bead.height <= stage.y + stage.height
-  }
+  expect tab.bounding_boxes(css(".bead")).size == 18
+  expect_inside(tab, ".bead", stage_box(tab))
 }
 
 test "How to play lists both keys, and names the buttons on a phone too" {

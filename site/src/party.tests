@@ -1,4 +1,5 @@
 import test_tabs { BrowserTab, css, open_tab, wait }
+import ./measuring { expect_inside, is_between_sides, stage_box }
 import ./playing { bar, beats_with, follow_hints, go_to, heading, knock, open_phone, said }
 
 with test_tabs
@@ -80,16 +81,12 @@ test "each answer's loop starts at its own knock, and its guests leap for its ow
 }
 
 fn expect_party_to_fill_picture(tab: BrowserTab) {
-  stage = tab.bounding_box(css(".stage"))
+  stage = stage_box(tab)
   for part in [".party [fill='url(#dusk)']", ".parapet", ".deck"] {
-    box = tab.bounding_box(css(part))
-    expect box.x <= stage.x + 0.1 and stage.x + stage.width <= box.x + box.width + 0.1
+    expect is_between_sides(stage, tab.bounding_box(css(part)), slack: 0.1)
   }
 
-  for box in tab.bounding_boxes(css(".party .petal, .bead")) {
-    expect stage.x <= box.x and box.x + box.width <= stage.x + stage.width
-    expect stage.y <= box.y and box.y + box.height <= stage.y + stage.height
-  }
+  expect_inside(tab, ".party .petal, .bead", stage)
 }
 
 test "on a short phone, the party's sky and roof reach both edges, and the whole rose shows" {

@@ -1,6 +1,6 @@
 // Presses that were meant for something else, and land on the picture or the slider.
 import test_tabs { BrowserTab, css, open_tab, wait }
-import ./layout { Point }
+import ./measuring { Pointer, middle_of, middle_of_beat, press, scroll, scrolled_by, stage_box }
 import ./playing {
   Refusing, bar, broom, draft_shown, go_to, knock, open_phone, said, saved, switch_taps,
   wait_to_settle,
@@ -10,32 +10,6 @@ import ./sharing { Copier }
 with test_tabs
 
 const starred = "Every beat, once. The whole building is dancing! That earns a star."
-
-type Pointer = mouse | finger
-
-fn middle_of(tab: BrowserTab, target: Str) -> Point {
-  box = tab.bounding_box(target)
-  Point { x: box.x + box.width / 2.0, y: box.y + box.height / 2.0 }
-}
-
-fn middle_of_beat(tab: BrowserTab, beat: Int) -> Point {
-  middle_of(tab, css(".tile[data-beat='{beat}'] .socket"))
-}
-
-// Presses a point of the window, whatever is there by now.
-fn press(tab: BrowserTab, pointer: Pointer, point: Point) {
-  page = tab.bounding_box(css(".page"))
-  if pointer == :finger {
-    tab.finger_down(css(".page"), point.x - page.x, point.y - page.y)
-    tab.finger_up()
-  } else {
-    tab.point_at(css(".page"), point.x - page.x, point.y - page.y)
-    tab.pointer_down()
-    tab.pointer_up()
-  }
-}
-
-fn scroll(tab: BrowserTab, pixels: F64) { tab.scroll_by(css(".page"), 0.0, pixels) }
 
 test "a double click on Play or on a guest's row doesn't knock, and quick clicks then all count" {
   tab = open_tab("/")
@@ -232,7 +206,7 @@ test "a touch that stops the gliding page doesn't knock, and one half a second l
   save = saved(tab)
   scroll(tab, 2000.0)
   wait(1s)
-  glide(tab, tab.bounding_box(css(".stage")).y + 100.0)
+  glide(tab, stage_box(tab).y + 100.0)
   press(tab, :finger, middle_of_beat(tab, 4))
   expect bar(tab) == "AA...." and saved(tab) == save
   wait_to_settle()
@@ -257,7 +231,7 @@ test "however the page has scrolled, the picture and the slider wait until it ha
     tab.finger_up()
   }
 
-  expect tab.bounding_box(css(".page")).y < 0.0
+  expect scrolled_by(tab) > 0.0
   if is_in_studio {
     expect_slider_to_settle(tab, pointer)
   } else {
@@ -274,7 +248,7 @@ test "a click that's held while the wheel scrolls the page doesn't knock" {
   tab.scroll_by(css(".stage"), 0.0, 40.0)
   wait(100ms)
   tab.pointer_up()
-  expect tab.bounding_box(css(".page")).y < 0.0 and bar(tab) == "......"
+  expect scrolled_by(tab) > 0.0 and bar(tab) == "......"
 }
 
 test "on a page that's scrolled, quick presses all count, whatever the message does" {

@@ -1,5 +1,6 @@
 // What's in view on a phone that's held sideways.
 import test_tabs { BoundingBox, BrowserTab, css, open_tab, wait }
+import ./measuring { is_inside, middle_of_beat, press, scrolls_sideways, stage_box, window_of }
 import ./playing {
   bar, beats_with, damage_save, follow_hints, go_to, knock, open_phone, said, wait_for_animations,
   wait_for_scroll, wait_to_settle,
@@ -14,20 +15,9 @@ fn open_at(width: Int, height: Int) -> (BrowserTab, BoundingBox) {
   (tab, window_of(width, height))
 }
 
-fn window_of(width: Int, height: Int) -> BoundingBox {
-  BoundingBox { x: 0.0, y: 0.0, width: F64(width), height: F64(height) }
-}
-
-fn is_inside(inner: BoundingBox, outer: BoundingBox) -> Bool {
-  outer.x <= inner.x
-    and outer.y <= inner.y
-    and inner.x + inner.width <= outer.x + outer.width
-    and inner.y + inner.height <= outer.y + outer.height
-}
-
 // The stage cuts off what's drawn outside it, so that has to be inside it as well as the window.
 fn expect_in_view(tab: BrowserTab, window: BoundingBox, drawn: Str) {
-  stage = tab.bounding_box(css(".stage"))
+  stage = stage_box(tab)
   for box in tab.bounding_boxes(css(drawn)) {
     expect is_inside(box, stage) and is_inside(box, window)
   }
@@ -79,7 +69,7 @@ test "in every flat, all that play needs is in view, from the first knock to the
 
   tab.press("n")
   expect_in_view(tab, window, ".socket")
-  expect not tab.overflows_horizontally(css("html"))
+  expect not scrolls_sideways(tab)
 }
 
 test "a reload opens with it all in view, and a word of lost progress covers none of it" {
@@ -99,13 +89,11 @@ test "choosing a flat brings it all back from part way down the page, and a fing
   (tab, window) = open_at(width, height)
   tab.scroll_by(css(".stage"), 0.0, each(90.0, 200.0))
   wait_for_scroll()
-  expect tab.bounding_box(css(".stage")).y < 0.0
+  expect stage_box(tab).y < 0.0
   tab.tap("Attic")
   expect_in_view(tab, window, ".socket")
   wait_to_settle()
-  (stage, tile) = (tab.bounding_box(css(".stage")), tab.bounding_box(css(".tile[data-beat='30']")))
-  tab.finger_down(css(".stage"), tile.x + tile.width / 2.0 - stage.x, tile.y - stage.y)
-  tab.finger_up()
+  press(tab, :finger, middle_of_beat(tab, 30))
   expect beats_with(tab, ".puff#") == [2, 11, 15, 30]
 }
 
@@ -121,7 +109,7 @@ test "a guest's round and its link are in view too, with the longest figure and 
     expect not tab.bounding_box("Copy link").overlaps(tab.bounding_box(css("figure")))
     follow_hints(tab)
     expect_in_view(tab, window, ".party .petal, .party .disc, .bead")
-    expect not tab.overflows_horizontally(css("html"))
+    expect not scrolls_sideways(tab)
   }
 }
 
@@ -151,7 +139,7 @@ test "however wide and low a phone is, a guest's dead end and its rose are in vi
       for height in [320, 400, 500] {
         tab.resize(width, height)
         expect_in_view(tab, window_of(width, height), drawn)
-        expect not tab.overflows_horizontally(css("html"))
+        expect not scrolls_sideways(tab)
       }
     }
 
@@ -168,5 +156,5 @@ test "a desktop keeps the floors beside the stage, in a low window too, and so d
   }
 
   floors = tab.bounding_box(css("nav"))
-  expect floors.x + floors.width < tab.bounding_box(css(".stage")).x
+  expect floors.x + floors.width < stage_box(tab).x
 }

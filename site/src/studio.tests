@@ -1,4 +1,5 @@
 import test_tabs { BrowserTab, css, open_tab }
+import ./measuring { scrolled_by, scrolls_sideways }
 import ./playing {
   bar, draft_shown, go_to, heading, knock, make_up, open_on, open_phone, saved, set_aside, set_bar,
   switch_taps, tells_of_loss, verdict, wait_to_settle,
@@ -81,7 +82,7 @@ fn expect_draft(tab: BrowserTab, draft: Str) {
 }
 
 // How far along the slider a length is, in pixels. The thumb keeps inside both ends.
-fn x_of(tab: BrowserTab, beats: Int) -> F64 {
+fn along_slider(tab: BrowserTab, beats: Int) -> F64 {
   9.0 + (tab.bounding_box("Beats in the bar").width - 18.0) * F64(beats - 4) / 32.0
 }
 
@@ -96,18 +97,18 @@ test "a swipe up from the slider scrolls and leaves the draft, and a slide along
   set_time_limit(120s)
   (width, height) = each((390, 844), (360, 640), (844, 390))
   tab = open_draft_on_phone(width, height)
-  top = tab.bounding_box(css(".page")).y
-  tab.finger_down("Beats in the bar", x_of(tab, 6), 12.0)
-  tab.finger_move("Beats in the bar", x_of(tab, 6), -88.0)
+  before = scrolled_by(tab)
+  tab.finger_down("Beats in the bar", along_slider(tab, 6), 12.0)
+  tab.finger_move("Beats in the bar", along_slider(tab, 6), -88.0)
   tab.finger_up()
-  expect tab.bounding_box(css(".page")).y < top
+  expect scrolled_by(tab) > before
   expect_draft(tab, "x...x...x.........")
   tab.reload()
   tab.click("Studio")
   expect_draft(tab, "x...x...x.........")
   wait_to_settle()
-  tab.finger_down("Beats in the bar", x_of(tab, 18), 12.0)
-  tab.finger_move("Beats in the bar", x_of(tab, 8), 12.0)
+  tab.finger_down("Beats in the bar", along_slider(tab, 18), 12.0)
+  tab.finger_move("Beats in the bar", along_slider(tab, 8), 12.0)
   tab.finger_up()
   expect_draft(tab, "x...x...")
 }
@@ -122,7 +123,7 @@ test "a touch that the browser takes over changes nothing, and the slider works 
 
   // The finger lands below the thumb's length, on it, and above it.
   for beats in [4, 18, 30] {
-    x = x_of(tab, beats)
+    x = along_slider(tab, beats)
     tab.finger_down("Beats in the bar", x, 12.0)
     match takeover {
       :swipe_up => tab.finger_move("Beats in the bar", x, -28.0)
@@ -196,7 +197,7 @@ test "on a phone, every beat is at least 32 pixels each way, and nothing scrolls
   make_up(tab, 36, [1, 7, 12, 18, 23, 31])
   beats = tab.bounding_boxes(css(".beats button"))
   expect beats.size == 36 and beats.all(box => box.width >= 32.0 and box.height >= 32.0)
-  expect not tab.overflows_horizontally(css("html"))
+  expect not scrolls_sideways(tab)
   expect not tab.bounding_box(css(".studio")).overlaps(tab.bounding_box(css("h1")))
 }
 

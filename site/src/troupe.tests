@@ -1,4 +1,5 @@
 import test_tabs { css, open_tab, wait }
+import ./measuring { middle_of, middle_of_beat }
 import ./playing { go_to, knock }
 
 test "each knock adds a dancer, who stands on that beat while everything is still" with test_tabs {
@@ -10,9 +11,8 @@ test "each knock adds a dancer, who stands on that beat while everything is stil
 
   // The knock on 4 came at a dead end, so nobody answered it.
   for voice, beat in [2, 5] {
-    dancer = tab.bounding_box(css(".answer.voice-{voice}"))
-    tile = tab.bounding_box(css(".tile[data-beat='{beat}']"))
-    expect (dancer.x + dancer.width / 2.0 - tile.x - tile.width / 2.0).abs() < 10.0
+    dancer = middle_of(tab, css(".answer.voice-{voice}"))
+    expect (dancer.x - middle_of_beat(tab, beat).x).abs() < 10.0
   }
 }
 
