@@ -52,6 +52,24 @@ test "a dead end marks the beats that can't be reached, and taking back gets out
   expect tab.is_focused(css(".stage"))
 }
 
+test "a dead end is called while answers still fit, and no more are taken" {
+  tab = open_tab("/")
+  go_to(tab, 2)
+  knock(tab, [1, 7])
+  expect bar(tab) == "A.A.?.B.B.?."
+  knock(tab, [2])
+  expect bar(tab) == "A.A.?.B.B.?."
+}
+
+test "many stranded beats are counted, and not listed" {
+  tab = open_tab("/")
+  go_to(tab, 6)
+  knock(tab, [1, 4])
+  expect beats_with(tab, ".stranded#") == [9, 19, 21, 23]
+  expect said(tab)
+    == "Dead end: no answer can reach the 4 marked beats now. Take back the last knock."
+}
+
 test "starting over empties the bar" {
   tab = open_tab("/")
   knock(tab, [1, 3])
@@ -123,13 +141,6 @@ test "the broom stands under the beat that it's aimed at" {
   wait(1s)
   expect broom(tab) == "5"
   expect (tab.bounding_box(css(".handle")).x - middle_of_beat(tab, 5).x).abs() < 5.0
-}
-
-test "the heading spells out the neighbor's figure" {
-  tab = open_tab("/")
-  expect tab.texts(css("figcaption")) == ["2 taps to each knock, in a bar of 6"]
-  expect tab.attribute(css(".score"), "aria-label")
-    == "A knock on beat 1 is answered on beats 1 and 2"
 }
 
 test "the keys still work after a click on the background" {

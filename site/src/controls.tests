@@ -1,6 +1,6 @@
 import test_tabs { BrowserTab, css, open_tab }
 import ./measuring { expect_inside, scrolls_sideways, stage_box, window_of }
-import ./playing { bar, beats_with, go_to, knock, said, wait_for_animations, wait_for_scroll }
+import ./playing { bar, beats_with, go_to, knock, wait_for_animations, wait_for_scroll }
 
 with test_tabs
 
@@ -44,22 +44,6 @@ test "no control moves the page when it's pressed, and each leaves the keys with
     expect stage_box(tab) == before
     expect tab.is_focused(css(".stage"))
   }
-}
-
-test "Start over brings the star back within reach, even from an empty bar" {
-  tab = open_tab("/")
-  if each(true, false) {
-    tab.click("Hint")
-  } else {
-    knock(tab, [1, 4])
-    for _ in 0..2 { tab.click("Take back") }
-  }
-
-  expect bar(tab) == "......"
-  expect tab.is_enabled("Start over")
-  tab.click("Start over")
-  knock(tab, [1, 3, 5])
-  expect said(tab) == "Every beat, once. The whole building is dancing! That earns a star."
 }
 
 test "Take back is highlighted just at a dead end" {

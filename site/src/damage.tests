@@ -1,9 +1,6 @@
 // Opening the page on a save that's partly or wholly unreadable.
 import test_tabs { BrowserTab, css, open_tab }
-import ./playing {
-  bar, damage_save, draft_shown, go_to, guests_listed, heading, knock, label_of, open_on,
-  play_figure, saved, set_aside, set_save, tells_of_loss,
-}
+import ./playing { bar, damage_save, draft_shown, follow_hints, go_to, guests_listed, heading, knock, label_of, open_on, play_figure, saved, set_aside, set_save, tells_of_loss }
 
 with test_tabs
 
@@ -191,4 +188,28 @@ test "a guest's rose that had a hint gains no star from being rescued" {
     go_to(tab, 1)
     knock(tab, [1])
   }
+}
+
+test "damaged storage is a fresh start" {
+  tab = open_tab("/")
+  set_save(tab, each("nonsense", `{"finishes":[{"floor":1,"knocks":[99],"has_star":true}]}`))
+  tab.reload()
+  expect heading(tab) == "Little Pip Floor 1" and label_of(tab, 1) == "Floor 1, Little Pip"
+}
+
+test "a star that's saved with damaged knocks doesn't go to a round with hints" {
+  tab = open_tab("/")
+  set_save(tab, `{"finishes":[{"floor":1,"knocks":[99],"has_star":true}]}`)
+  tab.reload()
+  follow_hints(tab)
+  expect label_of(tab, 1) == "Floor 1, Little Pip, finished"
+}
+
+test "a rose that was saved for one floor doesn't pass for another's" {
+  tab = open_tab("/")
+  knocks = `"knocks":[0,2,4],"has_star":true`
+  set_save(tab, `{"finishes":[{"floor":1,` + knocks + `},{"floor":2,` + knocks + `}]}`)
+  tab.reload()
+  expect label_of(tab, 1) == "Floor 1, Little Pip, starred"
+  expect label_of(tab, 2) == "Floor 2, Mrs. Okafor" and tab.count(css(".keepsake")) == 1
 }

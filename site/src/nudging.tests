@@ -1,10 +1,7 @@
 // Nudging the latest knock by a beat.
 import test_tabs { BoundingBox, BrowserTab, css, open_tab }
 import ./measuring { expect_inside, scrolls_sideways, stage_box, window_of }
-import ./playing {
-  aim, bar, beats_with, broom, damage_save, follow_hints, go_to, heading, knock, label_of,
-  open_phone, play_figure, said, saved, visit_guest,
-}
+import ./playing { aim, bar, beats_with, broom, damage_save, follow_hints, go_to, heading, knock, label_of, open_phone, play_figure, said, saved, visit_guest }
 
 with test_tabs
 

@@ -1,10 +1,7 @@
 // Presses that were meant for something else, and land on the picture or the slider.
 import test_tabs { BrowserTab, css, open_tab, wait }
 import ./measuring { Pointer, middle_of, middle_of_beat, press, scroll, scrolled_by, stage_box }
-import ./playing {
-  Refusing, bar, broom, draft_shown, go_to, knock, open_phone, said, saved, switch_taps,
-  wait_to_settle,
-}
+import ./playing { Refusing, bar, broom, draft_shown, go_to, knock, open_phone, said, saved, switch_taps, wait_to_settle }
 import ./sharing { Copier }
 
 with test_tabs

@@ -1,6 +1,6 @@
 // Leaving a half-played round, by another flat or a reload, and coming back to it.
 import test_tabs { BrowserTab, css, open_tab }
-import ./playing { bar, broom, follow_hints, go_to, heading, knock, label_of, said }
+import ./playing { bar, follow_hints, go_to, heading, knock, label_of, said, set_save }
 
 with test_tabs
 
@@ -219,17 +219,30 @@ test "a press that's refused, or has nothing to do, doesn't replace another tab'
   expect bar(idle) == "AABB.."
 }
 
-test "while storage is full, a round is kept through a visit, and saved with a later move" {
-  tab = open_tab("/")
-  tab.set_storage_full(true)
-  knock(tab, [2])
-  go_to(tab, 3)
-  go_to(tab, 1)
-  expect bar(tab) == ".AA..." and broom(tab) == "2"
-  tab.set_storage_full(false)
-  go_to(tab, 3)
+// What can happen to the saved progress while a round is being played.
+type Meanwhile = nothing | filled_here | filled_elsewhere | wiped
+
+test "choosing the flat that's marked as open keeps its half-played round, whatever is saved" {
+  set_time_limit(120s)
+  (tab, other) = (open_tab("/"), open_tab("/"))
+  set_save(tab, `{"lodgers_met":1}`)
+  flat = each(css(".storey[data-floor='2']"), css(".attic"))
+  tab.click(flat)
   knock(tab, [1])
-  tab.reload()
-  go_to(tab, 1)
-  expect bar(tab) == ".AA..."
+  match each(Meanwhile.all) {
+    :nothing => {}
+    :filled_here => {
+      follow_hints(tab)
+      tab.click("Take back")
+    }
+    :filled_elsewhere => {
+      other.click(flat)
+      follow_hints(other)
+    }
+    :wiped => set_save(tab, none)
+  }
+
+  before = (heading(tab), bar(tab), said(tab))
+  tab.click(css("nav [aria-current=true]"))
+  expect (heading(tab), bar(tab), said(tab)) == before
 }

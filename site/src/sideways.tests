@@ -1,10 +1,7 @@
 // What's in view on a phone that's held sideways.
 import test_tabs { BoundingBox, BrowserTab, css, open_tab, wait }
 import ./measuring { is_inside, middle_of_beat, press, scrolls_sideways, stage_box, window_of }
-import ./playing {
-  bar, beats_with, damage_save, follow_hints, go_to, knock, open_phone, said, wait_for_animations,
-  wait_for_scroll, wait_to_settle,
-}
+import ./playing { bar, beats_with, damage_save, follow_hints, go_to, knock, open_phone, said, wait_for_animations, wait_for_scroll, wait_to_settle }
 
 with test_tabs
 

@@ -1,9 +1,6 @@
 import test_tabs { BrowserTab, css, open_tab }
 import ./measuring { scrolled_by, scrolls_sideways }
-import ./playing {
-  bar, draft_shown, go_to, heading, knock, make_up, open_on, open_phone, saved, set_aside, set_bar,
-  switch_taps, tells_of_loss, verdict, wait_to_settle,
-}
+import ./playing { bar, draft_shown, go_to, heading, knock, make_up, open_on, open_phone, saved, set_aside, set_bar, switch_taps, tells_of_loss, verdict, wait_to_settle }
 
 with test_tabs
 
