@@ -1,8 +1,5 @@
-import test_tabs { css, open_tab, wait }
-import ./measuring {
-  in_line_with, middle_of_beat, move_mouse, press, put_finger, scrolls_sideways, slide_finger,
-}
-import ./playing { aim, bar, beats_with, broom, go_to, knock, said, wait_to_settle }
+import test_tabs { css, open_tab }
+import ./playing { aim, bar, beats_with, go_to, knock, said }
 
 with test_tabs
 
@@ -102,47 +99,6 @@ test "a hint or a clash is no longer shown once the bar has changed" {
   expect tab.count(css(".commentary.clash")) == 0
 }
 
-test "a click knocks on the beat under it, and a double click knocks only once" {
-  tab = open_tab("/")
-  wait_to_settle()
-  move_mouse(tab, in_line_with(tab, 4, 300.0))
-  expect beats_with(tab, ".preview # .free") == [4, 5]
-  tab.double_click(css(".stage"))
-  expect bar(tab) == "...AA."
-}
-
-test "a finger can slide to its beat before it knocks" {
-  tab = open_tab("/")
-  wait_to_settle()
-  put_finger(tab, in_line_with(tab, 1, 300.0))
-  slide_finger(tab, in_line_with(tab, 3, 300.0))
-  expect bar(tab) == "......"
-  tab.finger_up()
-  expect bar(tab) == "..AA.."
-}
-
-test "a right click, a press that leaves the stage, and a scroll don't knock" {
-  tab = open_tab("/")
-  wait_to_settle()
-  tab.right_click(css(".stage"))
-  move_mouse(tab, in_line_with(tab, 2, 300.0))
-  tab.pointer_down()
-  tab.hover(css("h1"))
-  tab.pointer_up()
-  put_finger(tab, in_line_with(tab, 2, 300.0))
-  slide_finger(tab, in_line_with(tab, 2, 100.0))
-  tab.finger_up()
-  expect bar(tab) == "......"
-}
-
-test "the broom stands under the beat that it's aimed at" {
-  tab = open_tab("/")
-  aim(tab, 5)
-  wait(1s)
-  expect broom(tab) == "5"
-  expect (tab.bounding_box(css(".handle")).x - middle_of_beat(tab, 5).x).abs() < 5.0
-}
-
 test "the keys still work after a click on the background" {
   tab = open_tab("/")
   tab.click(css("h1"))
@@ -161,16 +117,6 @@ test "the instructions keep their keys from the game, and hand the focus back" {
   expect bar(tab) == "AA...."
   tab.press("escape")
   expect not tab.is_visible("Take back the last knock") and tab.is_focused(css(".stage"))
-}
-
-test "the longest bar fits a phone, and a finger still finds its beat" {
-  tab = open_tab("/")
-  tab.resize(360, 740)
-  go_to(tab, 10)
-  expect not scrolls_sideways(tab)
-  wait_to_settle()
-  press(tab, :finger, in_line_with(tab, 30, 250.0))
-  expect beats_with(tab, ".puff#") == [5, 11, 16, 22, 30, 36]
 }
 
 test "pressing things at random never breaks the page" {

@@ -1,6 +1,6 @@
 import test_tabs { BrowserTab, css, open_tab }
-import ./measuring { expect_inside, scrolls_sideways, stage_box, window_of }
-import ./playing { bar, beats_with, go_to, knock, wait_for_animations, wait_for_scroll }
+import ./measuring { stage_box }
+import ./playing { bar, beats_with, go_to, knock, wait_for_scroll }
 
 with test_tabs
 
@@ -75,22 +75,6 @@ test "holding any command's key down does just what pressing it once does" {
     tab.key_repeat(key)
     expect tab.screen() == after_press
   }
-}
-
-test "on an upright phone, buttons step the broom and knock where it is, at any pace" {
-  set_time_limit(120s)
-  tab = open_tab("/")
-  tab.resize(390, 844)
-  tab.set_frame_rate(4)
-  tab.click(each("Still", "Slow", "Lively"))
-  go_to(tab, 10)
-  for _ in 0..9 { tab.tap("Step right") }
-  tab.tap("Knock here")
-  wait_for_animations()
-  expect bar(tab) == ".A.......A.....A....A.....A....A...."
-  expect tab.texts(css(".storey[data-floor='10'] .bookmark")) == ["half-played"]
-  expect_inside(tab, ".socket, .commentary, .controls > button, .broom button", window_of(390, 844))
-  expect not scrolls_sideways(tab)
 }
 
 test "the broom steps around the ends of the bar, and its buttons show only on an upright phone" {

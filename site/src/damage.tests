@@ -1,6 +1,9 @@
 // Opening the page on a save that's partly or wholly unreadable.
 import test_tabs { BrowserTab, css, open_tab }
-import ./playing { bar, damage_save, draft_shown, follow_hints, go_to, guests_listed, heading, knock, label_of, open_on, play_figure, saved, set_aside, set_save, tells_of_loss }
+import ./playing {
+  bar, damage_save, draft_shown, follow_hints, go_to, guests_listed, heading, knock, label_of,
+  open_on, play_figure, saved, set_aside, set_save, tells_of_loss,
+}
 
 with test_tabs
 

@@ -1,6 +1,9 @@
 // Removing a guest, and what that must and mustn't forget.
 import test_tabs { BrowserTab, css, open_blank_tab, open_tab }
-import ./playing { bar, follow_hints, go_to, guests_listed, heading, knock, label_of, play_figure, remove_guest, saved, set_save, switch_taps }
+import ./playing {
+  bar, follow_hints, go_to, guests_listed, heading, knock, label_of, play_figure, remove_guest,
+  saved, set_save, switch_taps,
+}
 
 with test_tabs
 

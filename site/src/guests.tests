@@ -1,6 +1,9 @@
 import test_tabs { css, open_tab }
 import ./drafts { drafted }
-import ./playing { bar, beats_with, follow_hints, go_to, guests_listed, heading, knock, make_up, play_figure, said, visit_guest }
+import ./playing {
+  bar, beats_with, follow_hints, go_to, guests_listed, heading, knock, make_up, play_figure, said,
+  visit_guest,
+}
 
 // Beats are counted from 1 here, as they are on the screen.
 pub fn guest_with(beats: Size, taps: [Size]) -> Guest {

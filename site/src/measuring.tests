@@ -78,3 +78,10 @@ pub fn press(tab: BrowserTab, pointer: Pointer, point: Point) {
     tab.pointer_up()
   }
 }
+
+// The bar, the message, Earlier and Later are all on the first screen, and a finger can hit both.
+pub fn expect_room_to_nudge(tab: BrowserTab, window: BoundingBox) {
+  expect_inside(tab, ".socket, .commentary, .nudge", window)
+  expect tab.bounding_boxes(css(".nudge")).all(box => box.width >= 44.0 and box.height >= 44.0)
+  expect not scrolls_sideways(tab)
+}

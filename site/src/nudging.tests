@@ -1,7 +1,9 @@
 // Nudging the latest knock by a beat.
-import test_tabs { BoundingBox, BrowserTab, css, open_tab }
-import ./measuring { expect_inside, scrolls_sideways, stage_box, window_of }
-import ./playing { aim, bar, beats_with, broom, damage_save, follow_hints, go_to, heading, knock, label_of, open_phone, play_figure, said, saved, visit_guest }
+import test_tabs { BrowserTab, css, open_tab }
+import ./playing {
+  aim, bar, beats_with, broom, damage_save, go_to, heading, knock, label_of, play_figure, said,
+  saved, visit_guest,
+}
 
 with test_tabs
 
@@ -152,44 +154,6 @@ test "a nudge isn't a new knock, so the lines about a damaged save and a bad lin
   expect bar(tab) == ".AA..."
   expect tab.texts(css(".notices p"))
     == ["Some saved progress couldn't be read.", "That link's figure can't be played."]
-}
-
-fn expect_on_screen(tab: BrowserTab, window: BoundingBox) {
-  expect_inside(tab, ".socket, .commentary, .nudge", window)
-  expect tab.bounding_boxes(css(".nudge")).all(box => box.width >= 44.0 and box.height >= 44.0)
-  expect not scrolls_sideways(tab)
-}
-
-test "on a phone, both buttons share the screen with the bar and the message" {
-  (width, height) = each((390, 844), (640, 360), (375, 667), (360, 640))
-  tab = open_tab("/")
-  tab.resize(width, height)
-  tab.set_frame_rate(4)
-  go_to(tab, 10)
-  knock(tab, [11])
-  expect_on_screen(tab, window_of(width, height))
-  tab.tap("Earlier")
-  expect bar(tab) == ".A.......A.....A....A.....A....A...."
-  expect_on_screen(tab, window_of(width, height))
-}
-
-test "a short upright phone has room for a guest's heading and a long message, and for the rose" {
-  set_time_limit(120s)
-  (width, height) = each((320, 568), (375, 550), (390, 664))
-  link = "/?bar=18&taps=1,5,9"
-  tab = if each(true, false) { open_phone(width, height, link) } else { open_tab(link) }
-  tab.resize(width, height)
-  tab.press("p")
-  knock(tab, [1, 2, 4])
-  tab.press("l")
-  expect said(tab).starts_with("No room to nudge it there. Dead end")
-  expect tab.bounding_box(css("h1")).y >= 0.0
-  expect_on_screen(tab, window_of(width, height))
-
-  tab.press("z")
-  follow_hints(tab)
-  expect tab.bounding_boxes(css(".bead")).size == 18
-  expect_inside(tab, ".bead", stage_box(tab))
 }
 
 test "How to play lists both keys, and names the buttons on a phone too" {

@@ -1,6 +1,5 @@
-import test_tabs { BrowserTab, css, open_tab, wait }
-import ./measuring { expect_inside, is_between_sides, stage_box }
-import ./playing { bar, beats_with, follow_hints, go_to, heading, knock, open_phone, said }
+import test_tabs { css, open_tab, wait }
+import ./playing { bar, beats_with, follow_hints, go_to, heading, knock, said }
 
 with test_tabs
 
@@ -78,40 +77,4 @@ test "each answer's loop starts at its own knock, and its guests leap for its ow
   in_the_air = ".guest.voice-# > g:not([transform='translate(0 0)'])"
   expect tab.count(css(in_the_air.replace("#", "2"))) == 3
   expect tab.count(css(in_the_air.replace("#", "0"))) == 0
-}
-
-fn expect_party_to_fill_picture(tab: BrowserTab) {
-  stage = stage_box(tab)
-  for part in [".party [fill='url(#dusk)']", ".parapet", ".deck"] {
-    expect is_between_sides(stage, tab.bounding_box(css(part)), slack: 0.1)
-  }
-
-  expect_inside(tab, ".party .petal, .bead", stage)
-}
-
-test "on a short phone, the party's sky and roof reach both edges, and the whole rose shows" {
-  set_time_limit(120s)
-  tab = open_phone(375, 667)
-  knock(tab, [1, 4])
-  expect said(tab).starts_with("Dead end")
-  tab.tap("Earlier")
-  expect bar(tab) == "AABB.."
-  knock(tab, [5])
-  wait(3.5s)
-  expect tab.texts(css(".bead")).join("") == "AABBCC"
-  expect said(tab) == "Every beat, once. The whole building is dancing!"
-  expect_party_to_fill_picture(tab)
-}
-
-test "the party fills the picture on a screen of any shape" {
-  set_time_limit(120s)
-  tab = open_phone(390, 844)
-  tab.press("p")
-  knock(tab, [1, 3, 5])
-  for width in [320, 375, 540, 640, 844, 998, 1400] {
-    for height in [320, 368, 440, 540, 667, 900] {
-      tab.resize(width, height)
-      expect_party_to_fill_picture(tab)
-    }
-  }
 }

@@ -1,5 +1,5 @@
 // Helpers that play the page as a person would, and read back what it shows.
-import test_tabs { BrowserTab, css, open_blank_tab, wait }
+import test_tabs { BrowserTab, css, open_blank_tab, open_tab, wait }
 import ./sharing { Copier }
 
 // A clipboard that won't copy.
@@ -15,6 +15,14 @@ pub fn open_phone(width: Int, height: Int, address: Str = "/") -> BrowserTab {
   tab.add_touch_screen()
   tab.resize(width, height)
   tab.visit(address)
+  tab.set_frame_rate(4)
+  tab
+}
+
+// A window of any size, with a mouse and no touch screen.
+pub fn open_window(width: Int, height: Int) -> BrowserTab {
+  tab = open_tab("/")
+  tab.resize(width, height)
   tab.set_frame_rate(4)
   tab
 }

@@ -1,7 +1,10 @@
 // Presses that were meant for something else, and land on the picture or the slider.
 import test_tabs { BrowserTab, css, open_tab, wait }
 import ./measuring { Pointer, middle_of, middle_of_beat, press, scroll, scrolled_by, stage_box }
-import ./playing { Refusing, bar, broom, draft_shown, go_to, knock, open_phone, said, saved, switch_taps, wait_to_settle }
+import ./playing {
+  Refusing, bar, broom, draft_shown, go_to, knock, open_phone, said, saved, switch_taps,
+  wait_to_settle,
+}
 import ./sharing { Copier }
 
 with test_tabs
@@ -263,20 +266,4 @@ test "on a page that's scrolled, quick presses all count, whatever the message d
   }
 
   expect said(tab) == starred
-}
-
-test "after a phone is turned, a finger still finds its beat, and the broom's buttons follow" {
-  tab = open_phone(390, 844)
-  go_to(tab, 2)
-  knock(tab, [1])
-  tab.resize(844, 390)
-  wait_to_settle()
-  press(tab, :finger, middle_of_beat(tab, 2))
-  expect bar(tab) == "ABAB........" and not tab.is_visible("Knock here")
-  expect tab.attribute(css(".stage > svg"), "viewBox") == "0 96 960 288"
-  tab.resize(390, 844)
-  wait_to_settle()
-  press(tab, :finger, middle_of_beat(tab, 5))
-  expect bar(tab) == "ABABC.C....." and tab.is_visible("Knock here")
-  expect tab.attribute(css(".stage > svg"), "viewBox") == "0 0 480 480"
 }

@@ -1,5 +1,8 @@
 import test_tabs { BrowserTab, css, open_tab }
-import ./playing { Refusing, bar, broom, draft_shown, go_to, guests_listed, heading, knock, play_figure, remove_guest, saved }
+import ./playing {
+  Refusing, bar, broom, draft_shown, go_to, guests_listed, heading, knock, play_figure,
+  remove_guest, saved,
+}
 
 fn refuses_link(tab: BrowserTab) -> Bool { tab.is_visible("That link's figure can't be played.") }
 

@@ -1,16 +1,12 @@
 // What's in view on a phone that's held sideways.
-import test_tabs { BoundingBox, BrowserTab, css, open_tab, wait }
+import test_tabs { BoundingBox, BrowserTab, css, wait }
 import ./measuring { is_inside, middle_of_beat, press, scrolls_sideways, stage_box, window_of }
-import ./playing { bar, beats_with, damage_save, follow_hints, go_to, knock, open_phone, said, wait_for_animations, wait_for_scroll, wait_to_settle }
+import ./playing {
+  bar, beats_with, damage_save, follow_hints, go_to, knock, open_phone, open_window, said,
+  wait_for_animations, wait_for_scroll, wait_to_settle,
+}
 
 with test_tabs
-
-fn open_at(width: Int, height: Int) -> (BrowserTab, BoundingBox) {
-  tab = open_tab("/")
-  tab.resize(width, height)
-  tab.set_frame_rate(4)
-  (tab, window_of(width, height))
-}
 
 // The stage cuts off what's drawn outside it, so that has to be inside it as well as the window.
 fn expect_in_view(tab: BrowserTab, window: BoundingBox, drawn: Str) {
@@ -26,7 +22,7 @@ fn expect_in_view(tab: BrowserTab, window: BoundingBox, drawn: Str) {
 
 test "a dead end's message and the buttons are on the screen with the bar" {
   (width, height) = each((844, 390), (740, 360))
-  (tab, window) = open_at(width, height)
+  (tab, window) = (open_window(width, height), window_of(width, height))
   go_to(tab, 6)
   knock(tab, [1, 4])
   wait_for_animations()
@@ -38,7 +34,7 @@ test "a dead end's message and the buttons are on the screen with the bar" {
 test "in every flat, all that play needs is in view, from the first knock to the way on" {
   set_time_limit(180s)
   (width, height) = each((844, 390), (740, 360), (932, 430), (667, 375), (640, 360))
-  (tab, window) = open_at(width, height)
+  (tab, window) = (open_window(width, height), window_of(width, height))
   tab.click("Still")
   for flat in 1..=11 {
     tab.click(css("nav button:nth-of-type({flat})"))
@@ -71,7 +67,7 @@ test "in every flat, all that play needs is in view, from the first knock to the
 
 test "a reload opens with it all in view, and a word of lost progress covers none of it" {
   (width, height) = each((844, 390), (740, 360))
-  (tab, window) = open_at(width, height)
+  (tab, window) = (open_window(width, height), window_of(width, height))
   go_to(tab, 6)
   knock(tab, [1, 4])
   damage_save(tab, save => save.replace("finishes", "oops"))
@@ -83,7 +79,7 @@ test "a reload opens with it all in view, and a word of lost progress covers non
 
 test "choosing a flat brings it all back from part way down the page, and a finger finds its beat" {
   (width, height) = each((844, 390), (740, 360))
-  (tab, window) = open_at(width, height)
+  (tab, window) = (open_window(width, height), window_of(width, height))
   tab.scroll_by(css(".stage"), 0.0, each(90.0, 200.0))
   wait_for_scroll()
   expect stage_box(tab).y < 0.0
@@ -97,7 +93,7 @@ test "choosing a flat brings it all back from part way down the page, and a fing
 test "a guest's round and its link are in view too, with the longest figure and the shortest" {
   set_time_limit(120s)
   (width, height) = each((844, 390), (740, 360), (640, 360))
-  (tab, window) = open_at(width, height)
+  (tab, window) = (open_window(width, height), window_of(width, height))
   for link in ["/?bar=36&taps=1,2,3,4,5,36", "/?bar=4&taps=1,2"] {
     tab.visit(link)
     tab.click("Still")
@@ -143,15 +139,4 @@ test "however wide and low a phone is, a guest's dead end and its rose are in vi
     tab.press("z")
     follow_hints(tab)
   }
-}
-
-test "a desktop keeps the floors beside the stage, in a low window too, and so does a tablet" {
-  tab = match each(0..3) {
-    0 => open_at(1280, 800).0
-    1 => open_at(1280, 480).0
-    else => open_phone(1280, 800)
-  }
-
-  floors = tab.bounding_box(css("nav"))
-  expect floors.x + floors.width < stage_box(tab).x
 }

@@ -1,6 +1,9 @@
 import test_tabs { BrowserTab, css, open_tab }
-import ./measuring { scrolled_by, scrolls_sideways }
-import ./playing { bar, draft_shown, go_to, heading, knock, make_up, open_on, open_phone, saved, set_aside, set_bar, switch_taps, tells_of_loss, verdict, wait_to_settle }
+import ./measuring { scrolled_by }
+import ./playing {
+  bar, draft_shown, go_to, heading, knock, make_up, open_on, open_phone, saved, set_aside, set_bar,
+  switch_taps, tells_of_loss, verdict, wait_to_settle,
+}
 
 with test_tabs
 
@@ -185,17 +188,6 @@ test "editing the draft sets a damaged save aside, and the line about it stays" 
   tab.reload()
   expect tab.texts(css(".attic small")) == ["4 lodgers met"] and tells_of_loss(tab)
   expect set_aside(tab) == damaged
-}
-
-test "on a phone, every beat is at least 32 pixels each way, and nothing scrolls sideways" {
-  (width, height) = each((390, 844), (320, 568), (844, 390), (640, 360))
-  tab = open_tab("/")
-  tab.resize(width, height)
-  make_up(tab, 36, [1, 7, 12, 18, 23, 31])
-  beats = tab.bounding_boxes(css(".beats button"))
-  expect beats.size == 36 and beats.all(box => box.width >= 32.0 and box.height >= 32.0)
-  expect not scrolls_sideways(tab)
-  expect not tab.bounding_box(css(".studio")).overlaps(tab.bounding_box(css("h1")))
 }
 
 test "How to play mentions the studio, and hands the focus back to it" {
