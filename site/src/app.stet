@@ -7,13 +7,14 @@ import ./billing { Billing }
 import ./building { Building }
 import ./commentary { Commentary }
 import ./controls { Controls }
+import ./focus { focus_place }
 import ./game
 import ./help { Help }
 import ./notices { Notices }
 import ./settling
 import ./sharing { BrowserCopier, Copier }
 import ./stage { Stage }
-import ./studio { Studio, focus_place }
+import ./studio { Studio }
 
 with Copier = BrowserCopier {}
 

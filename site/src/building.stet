@@ -1,11 +1,10 @@
 // The front of the building, with a button for each floor. A finished floor has its light on.
 import ./bookmark { Bookmark }
-import ./flats { Flat }
 import ./game
+import ./going
 import ./keepsakes { Portrait, SmallRose, Star }
 import ./looks { Look }
 import ./neighbors { Floor, floors, living_on }
-import ./studio { focus_place }
 import ./tempo
 import ./words
 
@@ -17,20 +16,12 @@ pub view Building() {
   </nav>
 }
 
-fn enter(flat: Flat) {
-  game.visit(flat)
-  focus_place()
-}
-
 view StudioDoor() {
   <button
     class="plain street"
     aria-label="Studio"
     aria-current={game.is_in_studio}
-    on.click={
-      game.enter_studio()
-      focus_place()
-    }
+    on.click={going.to_studio()}
   >
     "Studio"
     <small>"make up a figure"</small>
@@ -46,7 +37,7 @@ view Attic() {
     aria-label="Attic"
     aria-describedby={if @is_marked { "attic-mark" }}
     aria-current={game.flat is :attic(_) and not game.is_in_studio}
-    on.click={enter(game.attic)}
+    on.click={going.to_flat(game.attic)}
   >
     <span>
       "Attic" if @is_marked { <Bookmark id="attic-mark"/> }
@@ -71,7 +62,7 @@ view Storey(floor: Floor) {
     aria-label="Floor {floor}, {@neighbor.name}{@standing}"
     aria-describedby={if @is_marked { "floor-{floor}-mark" }}
     aria-current={game.is_at(:floor(floor))}
-    on.click={enter(:floor(floor))}
+    on.click={going.to_flat(:floor(floor))}
   >
     <Casement look={@neighbor.look} floor={floor}/>
     <span class="name">

@@ -1,7 +1,7 @@
 // The line under the stage that says how the round is going, and leads on once it's over.
 import icons { Icon }
 import ./game
-import ./studio { focus_place }
+import ./going
 import ./words
 
 pub view Commentary() {
@@ -16,10 +16,7 @@ pub view Commentary() {
     if game.status == :complete {
       <button
         class="primary"
-        on.click={
-          game.move_on()
-          focus_place()
-        }
+        on.click={going.onward(:button)}
       >
         match game.next_flat {
           some(:floor(floor)) => "On to floor {floor}"

@@ -1,9 +1,9 @@
 // The buttons under the stage, and the keys that do the same things.
 import icons { Icon }
 import widgets/shortcuts
+import ./focus { focus_stage_in_place }
 import ./game
-import ./stage { focus_stage_in_place }
-import ./studio { focus_place }
+import ./going
 import ./tempo
 import ./timing { Pace }
 
@@ -26,10 +26,7 @@ pub fn run(command: Command) {
     :take_back => game.take_back()
     :start_over => game.start_over()
     :hint => game.ask_for_hint()
-    :move_on => {
-      game.move_on()
-      if game.is_in_studio { focus_place() }
-    }
+    :move_on => going.onward(:key)
     :pause => tempo.stop_or_start()
   }
 }

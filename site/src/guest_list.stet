@@ -2,10 +2,10 @@
 import widgets/dialog
 import ./bookmark { Bookmark }
 import ./game
+import ./going
 import ./guests { Guest, dancer_of }
 import ./keepsakes { Portrait, SmallRose, Star }
 import ./settling
-import ./studio { play }
 import ./words
 
 action ask_to_remove(guest: Guest) {
@@ -49,7 +49,7 @@ view Entry(guest: Guest, place: Int) {
       class="plain entry"
       aria-label="{@dancer.name}, {words.figure_spelled(guest)}{@standing}"
       aria-describedby={if @is_marked { "guest-{place}-mark" }}
-      on.click={play(guest)}
+      on.click={going.to_guest(guest)}
     >
       <Portrait look={@dancer.look} class="likeness voice-0"/>
       <span class="about">

@@ -4,11 +4,11 @@ import icons { Icon }
 import router
 import widgets/dialog
 import widgets/toasts
+import ./focus { focus_stage_in_place }
 import ./game
 import ./guests { Guest }
 import ./links { guest_linked, query_for }
 import ./settling
-import ./stage { focus_stage_in_place }
 
 // The clipboard is behind a port of the page's own, so that a test can have it refuse.
 pub port Copier {

@@ -1,7 +1,7 @@
 // The picture of the two rooms, which is also the control that aims the broom and knocks.
-import browser
 import widgets/list_keys
 import ./bar { Bar }
+import ./focus { stage_id }
 import ./game
 import ./layout { Layout, bar_y, stage_height }
 import ./party { Party }
@@ -13,7 +13,6 @@ import ./tempo
 import ./troupe { Troupe }
 import ./words
 
-const stage_id = "stage"
 const narrow_window = "(max-width: 640px)"
 
 const sideways_window =
@@ -40,15 +39,6 @@ task cover_rooms {
   if game.status != :complete { return }
   await sleep(1.5s)
   @is_covered = true
-}
-
-// This also scrolls the stage into view.
-pub fn focus_stage() { Window.focus(stage_id) }
-
-// This leaves the page where it is, so that a button stays under the finger that pressed it.
-pub fn focus_stage_in_place() {
-  stage = document.get_element_by_id(stage_id) else panic("the stage is always drawn")
-  stage.focus(prevent_scroll: true)
 }
 
 pub view Stage() {

@@ -4,25 +4,14 @@ import widgets/list_keys
 import ./drafts {
   BarLength, Draft, longest_bar, mending, moved, resized, shortest_bar, switched, verdict_on,
 }
+import ./focus { studio_id }
 import ./game
+import ./going
 import ./guest_list { GuestList }
 import ./guests { Guest }
 import ./notices { Notices }
 import ./settling
-import ./stage { focus_stage }
 import ./words
-
-const studio_id = "studio"
-
-// Gives the focus to whichever is showing, and scrolls it into view.
-pub fn focus_place() {
-  if game.is_in_studio { Window.focus(studio_id) } else { focus_stage() }
-}
-
-pub fn play(guest: Guest) {
-  game.play_guest(guest)
-  focus_stage()
-}
 
 pub view Studio() {
   live draft = game.progress.draft
@@ -150,7 +139,7 @@ view Judgment(draft: Draft) {
         "Move the tap on {move.from + 1} to {move.to + 1}"
       </button>
     } else if @guest is some(guest) {
-      <button id="play" class="primary" on.click={play(guest)}>
+      <button id="play" class="primary" on.click={going.to_guest(guest)}>
         <Icon name={icons.play}/>"Play"
       </button>
     }
