@@ -11,7 +11,6 @@ import ./focus { focus_place }
 import ./game
 import ./help { Help }
 import ./notices { Notices }
-import ./settling
 import ./sharing { BrowserCopier, Copier }
 import ./stage { Stage }
 import ./studio { Studio }
@@ -40,7 +39,6 @@ view Page() {
 
   fn close_help() {
     @shows_help = false
-    settling.stir()
     focus_place()
   }
 

@@ -14,10 +14,7 @@ pub view Commentary() {
       if game.status == :complete { {words.praise(game.flat, game.is_flawless, game.progress)} }
     </p>
     if game.status == :complete {
-      <button
-        class="primary"
-        on.click={going.onward(:button)}
-      >
+      <button class="primary" on.click={going.onward(:button)}>
         match game.next_flat {
           some(:floor(floor)) => "On to floor {floor}"
           some(_) => "Meet a lodger"

@@ -6,7 +6,9 @@ pub const stage_id = "stage"
 pub const studio_id = "studio"
 
 // Gives the focus to whichever is showing, and scrolls it into view.
-pub fn focus_place() { Window.focus(if game.is_in_studio { studio_id } else { stage_id }) }
+pub fn focus_place() {
+  Window.focus(if game.is_in_studio { studio_id } else { stage_id })
+}
 
 // This leaves the page where it is, so that a button stays under the finger that pressed it.
 pub fn focus_stage_in_place() {

@@ -1,25 +1,22 @@
 // The studio's list of guests.
-import widgets/dialog
 import ./bookmark { Bookmark }
+import ./dialogs
 import ./game
 import ./going
 import ./guests { Guest, dancer_of }
 import ./keepsakes { Portrait, SmallRose, Star }
-import ./settling
 import ./words
 
 action ask_to_remove(guest: Guest) {
   skip if running
 
-  is_agreed = await dialog.confirm(
+  is_agreed = await dialogs.confirm(
     "Remove {dancer_of(guest).name}?",
-    detail: "This forgets the rose, the star and any half-played round of the guest with {words.figure_spelled(guest)}.",
+    "This forgets the rose, the star and any half-played round of the guest with {words.figure_spelled(guest)}.",
     accept: "Remove",
     decline: "Keep",
-    is_destructive: true,
   )
 
-  settling.stir()
   if is_agreed { game.remove_guest(guest) }
 }
 

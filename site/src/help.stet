@@ -1,7 +1,7 @@
 // The page of instructions.
-import widgets/dialog
 import widgets/shortcuts
 import ./controls
+import ./dialogs { Dialog }
 
 // These keys belong to the stage, and are listed here beside the page's own.
 const stage_keys: List<(shortcuts.Keys, Text)> = [
@@ -19,7 +19,7 @@ pub view Help(on.close) {
       keys: it.keys,
     })
 
-  <dialog.Dialog class="help" aria-label="How to play" on.close={on.close()}>
+  <Dialog class="help" aria-label="How to play" on.close={on.close()}>
     <h2 tabindex="-1" autofocus>"How to play"</h2>
     <p>
       "Your neighbor answers every knock with the same figure, starting on the beat that you knocked. "
@@ -41,8 +41,7 @@ pub view Help(on.close) {
       "dance it, and Copy link lets you send it to a friend."
     </p>
     <shortcuts.Sheet class="keys wide-only" commands={@keys}/>
-    <button class="primary" on.click={on.close()}>"Back to the broom"</button>
-  </dialog.Dialog>
+  </Dialog>
 }
 
 // Two copies of "tap, rest, tap", one beat apart, and the bar of four that they fill.

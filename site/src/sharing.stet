@@ -2,13 +2,12 @@
 import browser
 import icons { Icon }
 import router
-import widgets/dialog
 import widgets/toasts
+import ./dialogs { Dialog }
 import ./focus { focus_stage_in_place }
 import ./game
 import ./guests { Guest }
 import ./links { guest_linked, query_for }
-import ./settling
 
 // The clipboard is behind a port of the page's own, so that a test can have it refuse.
 pub port Copier {
@@ -47,19 +46,13 @@ pub view CopyLink(guest: Guest, ...button) {
     }
   }
 
-  fn close_link() {
-    @uncopied = none
-    settling.stir()
-  }
-
   <button on.click={copy_link()} ...><Icon name={icons.link}/>"Copy link"</button>
   if @uncopied is some(link) {
-    <dialog.Dialog aria-label="This guest's link" on.close={close_link()}>
+    <Dialog aria-label="This guest's link" on.close={@uncopied = none}>
       <label>
         "This browser wouldn't copy the link, so here it is."
         <textarea readonly autofocus value={link}></textarea>
       </label>
-      <button class="primary" on.click={close_link()}>"Back to the broom"</button>
-    </dialog.Dialog>
+    </Dialog>
   }
 }
