@@ -1,5 +1,10 @@
 @import "stet/look";
 
+/* Tailwind is here only so that the kinds of screen can have names. The page uses none of its
+   classes, so don't give one of ours a name that it has, such as `grid` or `hidden`. */
+@import "tailwindcss/utilities" source(none);
+@import "./screens.css";
+
 @palette { color: #f4b942; gray: cool }
 
 :root {

@@ -43,7 +43,7 @@ main {
   pointer-events: none;
 }
 
-@media (max-width: 940px), (max-height: 500px) and (pointer: coarse) {
+@variant one-column {
   .page {
     grid-template: "title" auto "main" auto "building" 1fr / minmax(0, 1fr);
     padding: 12px 12px 0;
@@ -63,8 +63,8 @@ main {
   main { gap: 10px }
 }
 
-/* On a phone held sideways, play has the first screen to itself, and the stage gives way to fit. */
-@media (max-height: 500px) and (orientation: landscape) and ((max-width: 940px) or (pointer: coarse)) {
+/* Play has the first screen to itself, and the stage gives way to fit. */
+@variant sideways {
   .page {
     grid-template-areas: "main" "title" "building";
     padding-top: 0;

@@ -8,7 +8,7 @@ const tile_height = 38.0
 pub view Bar(layout: Layout) {
   live stranded = if game.status == :dead_end { game.round.stranded() } else { List<Int>() }
 
-  <g class="bar">
+  <g>
     <rect class="slab" y={floor_y} width={layout.width()} height={ceiling_y - floor_y}/>
     <RepeatSign x={layout.margin()} facing={1.0}/>
     <RepeatSign x={layout.width() - layout.margin()} facing={-1.0}/>

@@ -62,7 +62,7 @@ hgroup { flex-grow: 1 }
   scale: 1;
 }
 
-@media (max-width: 640px) {
+@variant narrow {
   header { display: grid }
   header:has(.share) { grid-template-columns: minmax(0, 1fr) auto }
   header:has(.share) hgroup { grid-column: span 2 }
@@ -71,8 +71,7 @@ hgroup { flex-grow: 1 }
   p, figcaption { font-size: 0.85rem }
 }
 
-/* A phone held sideways. */
-@media (max-height: 500px) and (orientation: landscape) and ((max-width: 940px) or (pointer: coarse)) {
+@variant sideways {
   header, figure {
     display: flex;
     flex-wrap: nowrap;
@@ -100,6 +99,6 @@ hgroup { flex-grow: 1 }
   }
 }
 
-@media (max-width: 700px) and (max-height: 500px) and (orientation: landscape) {
+@variant smallest-sideways {
   figcaption { display: none }
 }

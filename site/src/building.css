@@ -105,7 +105,7 @@ button[aria-current=true] { background-color: #874563 }
     #3a2237;
 }
 
-@media (max-width: 940px), (max-height: 500px) and (pointer: coarse) {
+@variant one-column {
   nav {
     justify-self: center;
     width: min(100%, 340px);

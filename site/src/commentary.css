@@ -24,7 +24,7 @@ button {
 .is-dead_end { background: #6b2038 }
 .is-complete { background: #43307a }
 
-@media (max-width: 640px) {
+@variant narrow {
   .commentary {
     min-height: 68px;
     padding-inline: 12px 8px;
@@ -33,8 +33,8 @@ button {
   p { font-size: 0.95rem }
 }
 
-/* On a narrow phone, or one with large text, the way on goes below the message. */
-@media (max-width: 22em) {
+/* The way on goes below the message. */
+@variant cramped {
   .is-complete {
     flex-wrap: wrap;
     gap: 4px;
@@ -44,8 +44,7 @@ button {
   button { flex: auto }
 }
 
-/* A phone held sideways. */
-@media (max-height: 500px) and (orientation: landscape) and ((max-width: 940px) or (pointer: coarse)) {
+@variant sideways {
   .commentary {
     flex: none;
     min-height: 44px;

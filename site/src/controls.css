@@ -26,7 +26,7 @@ kbd {
   color: var(--ink);
 }
 
-@media (max-width: 640px) {
+@variant narrow {
   .controls > button {
     flex: 1 25%;
     padding-inline: 8px;
@@ -45,8 +45,7 @@ kbd {
 
 .broom { display: none }
 
-/* An upright phone. */
-@media (max-width: 640px) and (orientation: portrait) {
+@variant upright {
   .controls > .broom {
     display: flex;
     flex-basis: 100%;
@@ -63,14 +62,13 @@ kbd {
   }
 }
 
-/* A narrow one, or one with large text, has room for three buttons to a row only without icons. */
-@media (max-width: 22em) {
+/* There's room for three buttons to a row only without icons. */
+@variant cramped {
   button :global(svg) { display: none }
   .broom button { flex: auto }
 }
 
-/* A phone held sideways. */
-@media (max-height: 500px) and (orientation: landscape) and ((max-width: 940px) or (pointer: coarse)) {
+@variant sideways {
   .controls > .primary {
     flex-basis: auto;
     min-width: 0;
@@ -80,8 +78,7 @@ kbd {
   .controls > button { flex: 1 0 auto }
 }
 
-/* A narrow one has room for all the buttons in one row only if they have just their words. */
-@media (max-width: 840px) and (max-height: 500px) and (orientation: landscape) {
+@variant small-sideways {
   .controls { gap: 6px }
   .controls > button { padding-inline: 6px }
   button :global(svg), kbd { display: none }

@@ -5,7 +5,7 @@
 
 p { color: inherit }
 
-@media (min-width: 641px) {
+@variant wide {
   .keys {
     display: grid;
     grid-template-columns: 1fr 1fr;

@@ -10,11 +10,11 @@ pub data Point { x: F64, y: F64 }
 
 // A phone gets a narrower drawing, so that the people in it don't shrink to nothing. A drawing
 // that's to be scaled down is wider, so that it still reaches across the stage.
-pub data Layout { is_narrow: Bool, beats: Size, is_short: Bool = false, scale: F64 = 1.0 }
+pub data Layout { is_narrow: Bool, beats: Size, is_sideways: Bool = false, scale: F64 = 1.0 }
 
 // How much of the drawing's height shows. A phone held sideways has the part around the bar.
 pub fn Layout.share(self) -> F64 {
-  if @is_short { 0.6 } else { 1.0 }
+  if @is_sideways { 0.6 } else { 1.0 }
 }
 
 pub fn Layout.width(self) -> F64 {

@@ -5,7 +5,7 @@ import ./tempo
 
 const deck_y = 392.0
 
-// On a short screen the party is scaled down to fit, and the picture is then wider than the
+// Where height is lacking, the party is scaled down to fit, and the picture is then wider than the
 // drawing. So the scenery goes on this far past each side.
 const overhang = 1500.0
 

@@ -24,7 +24,7 @@ svg {
   width: 100%;
 }
 
-@media (max-width: 640px) {
+@variant narrow {
   .stage {
     margin-inline: -12px;
     border-radius: 0;
@@ -33,9 +33,9 @@ svg {
   .stage:focus-visible { outline-offset: 0 }
 }
 
-/* On a short upright phone, the rooms are cropped and the party is scaled down. That leaves room
-   for the headings above, and for the message and two rows of buttons below. */
-@media (max-width: 640px) and (orientation: portrait) {
+/* The headings above, and the message and two rows of buttons below, need 380 pixels. If that leaves
+   too little, the rooms are cropped and the party is scaled down. */
+@variant upright {
   .stage {
     display: flex;
     flex-direction: column;
@@ -47,9 +47,8 @@ svg {
   .is-full svg { max-height: inherit }
 }
 
-/* On a phone held sideways, a stage that's short of room loses its top and bottom, and never width.
-   The party is scaled down instead. */
-@media (max-height: 500px) and (orientation: landscape) and ((max-width: 940px) or (pointer: coarse)) {
+/* A stage that lacks room loses its top and bottom, and never width. The party is scaled down. */
+@variant sideways {
   .stage {
     display: flex;
     flex-direction: column;

@@ -7,27 +7,12 @@ import ./layout { Layout, bar_y, stage_height }
 import ./party { Party }
 import ./plaster { Plaster }
 import ./rooms { Downstairs, Upstairs }
+import ./screens
 import ./settling
 import ./sweeper { Sweeper }
 import ./tempo
 import ./troupe { Troupe }
 import ./words
-
-const narrow_window = "(max-width: 640px)"
-
-const sideways_window =
-  "(max-height: 500px) and (orientation: landscape) and ((max-width: 940px) or (pointer: coarse))"
-
-var is_narrow = Window.matches_media(narrow_window)
-var is_sideways = Window.matches_media(sideways_window)
-
-task follow_window {
-  loop {
-    await Window.wait_for(["resize"])
-    @is_narrow = Window.matches_media(narrow_window)
-    @is_sideways = Window.matches_media(sideways_window)
-  }
-}
 
 // Once the party has faded in over the rooms, it would only cost frames to go on drawing them.
 var is_covered = false
@@ -43,13 +28,13 @@ task cover_rooms {
 
 pub view Stage() {
   live layout = Layout {
-    is_narrow: @is_narrow and not @is_sideways,
+    is_narrow: screens.is_narrow and not screens.is_sideways,
     beats: game.beats,
-    is_short: @is_sideways,
+    is_sideways: screens.is_sideways,
   }
 
-  // On a short stage the rooms are cropped, so that the tiles keep their size. The party is scaled
-  // down instead, so that the whole rose shows.
+  // On a sideways phone the rooms are cropped, so that the tiles keep their size. The party is
+  // scaled down instead, so that the whole rose shows.
   live share = @layout.share()
   live top = bar_y * (1.0 - @share)
 

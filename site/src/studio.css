@@ -94,7 +94,7 @@ button { touch-action: manipulation }
 
 .playable { background: #43307a }
 
-@media (max-width: 640px) {
+@variant narrow {
   section { padding: 12px }
   .beats { grid-template-columns: repeat(6, minmax(0, 1fr)) }
   .beats button { height: 44px }

@@ -73,7 +73,7 @@ view Answer(layout: Layout, voice: Size, knock: Int) {
   </g>
 }
 
-// The dancers are smaller on a crowded bar, and on a short stage.
+// The dancers are smaller on a crowded bar, and on a phone held sideways.
 fn size_for(layout: Layout) -> F64 {
-  if layout.is_short { 0.68 } else { (0.55 + layout.step() / 110.0).clamp(0.68, 1.15) }
+  if layout.is_sideways { 0.68 } else { (0.55 + layout.step() / 110.0).clamp(0.68, 1.15) }
 }
