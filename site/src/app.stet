@@ -10,6 +10,7 @@ import ./controls { Controls }
 import ./focus { focus_place }
 import ./game
 import ./help { Help }
+import ./keys
 import ./notices { Notices }
 import ./sharing { BrowserCopier, Copier }
 import ./stage { Stage }
@@ -30,7 +31,7 @@ view Page() {
   // The stage's keys go on working after a click on the background has taken the focus from it.
   fn press_key(event: KeyEvent) {
     if game.is_in_studio { return }
-    if event.target_is_self { stage.press_key(event) }
+    if event.target_is_self { keys.press_on_stage(event) }
     command = @listener.press(event, controls.commands) else return
 
     // A key that's held down runs its command only once.

@@ -1,16 +1,15 @@
 // The picture of the two rooms, which is also the control that aims the broom and knocks.
-import widgets/list_keys
 import ./bar { Bar }
 import ./focus { stage_id }
 import ./game
+import ./keys
 import ./layout { Layout, bar_y, stage_height }
 import ./party { Party }
 import ./plaster { Plaster }
+import ./pointing { pointer_over }
 import ./rooms { Downstairs, Upstairs }
 import ./screens
-import ./settling
 import ./sweeper { Sweeper }
-import ./tempo
 import ./troupe { Troupe }
 import ./words
 
@@ -38,32 +37,7 @@ pub view Stage() {
   live share = @layout.share()
   live top = bar_y * (1.0 - @share)
 
-  // A knock waits for the release, so that a finger can slide to its beat, or off to think again.
-  var pressed_by: Int? = none
-  var pressed_at = 0.0
-
-  fn aim(event: PointerEvent) { game.aim_at(@layout.beat_at(event.x / event.width)) }
-
-  fn press(event: PointerEvent) {
-    if event.button != 0 or not settling.is_meant(event.time_stamp) { return }
-    @pressed_by = event.id
-    @pressed_at = event.time_stamp
-    aim(event)
-  }
-
-  // A mouse aims by passing over the picture, but a finger only if its press was taken.
-  fn slide(event: PointerEvent) {
-    if not event.touch or @pressed_by == event.id { aim(event) }
-  }
-
-  fn release(event: PointerEvent) {
-    if @pressed_by != event.id { return }
-    @pressed_by = none
-    if not settling.is_meant(@pressed_at) { return }
-    if 0.0 <= event.x <= event.width and 0.0 <= event.y <= event.height {
-      game.knock(@layout.beat_at(event.x / event.width))
-    }
-  }
+  live pointer = pointer_over(@layout)
 
   <div
     id={stage_id}
@@ -78,11 +52,11 @@ pub view Stage() {
     aria-valuemax={game.beats}
     aria-valuenow={game.aim + 1}
     aria-valuetext={words.aim_described(game.round, game.aim)}
-    on.pointerdown={press(event)}
-    on.pointermove={slide(event)}
-    on.pointerup={release(event)}
-    on.pointercancel={@pressed_by = none}
-    on.keydown={press_key(event)}
+    on.pointerdown={@pointer.press(event)}
+    on.pointermove={@pointer.slide(event)}
+    on.pointerup={@pointer.release(event)}
+    on.pointercancel={@pointer.cancel()}
+    on.keydown={keys.press_on_stage(event)}
   >
     <svg viewBox="0 {@top} {@layout.width()} {@share * stage_height}" aria-hidden="true">
       if game.status != :complete or not @is_covered { <Indoors layout={@layout}/> }
@@ -102,22 +76,4 @@ view Indoors(layout: Layout) {
   <Bar layout={layout}/>
   <Plaster layout={layout}/>
   <Sweeper layout={layout}/>
-}
-
-pub fn press_key(event: KeyEvent) {
-  if event.alt or event.ctrl or event.meta { return }
-  if event.key != " " and event.key != "Enter" { return steer(event) }
-  event.prevent_default()
-
-  // A key that's held down knocks only once.
-  if event.repeat { return }
-  game.knock(if event.key == " " { tempo.beat_now } else { game.aim })
-}
-
-fn steer(event: KeyEvent) {
-  move = list_keys.move_for(event.key, :row) else return
-  event.prevent_default()
-  if list_keys.item_after(move, Size(game.aim), game.beats, :wrap, _ => true) is some(beat) {
-    game.aim_at(beat)
-  }
 }

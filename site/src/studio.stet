@@ -1,6 +1,5 @@
 // The studio below floor 1, where a figure is made up.
 import icons { Icon }
-import widgets/list_keys
 import ./drafts {
   BarLength, Draft, longest_bar, mending, moved, resized, shortest_bar, switched, verdict_on,
 }
@@ -9,6 +8,7 @@ import ./game
 import ./going
 import ./guest_list { GuestList }
 import ./guests { Guest }
+import ./keys
 import ./notices { Notices }
 import ./settling
 import ./words
@@ -89,15 +89,6 @@ view Length(draft: Draft) {
 }
 
 view Beats(draft: Draft) {
-  fn steer(event: KeyEvent, from: Size) {
-    if event.alt or event.ctrl or event.meta { return }
-    move = list_keys.move_for(event.key, :row) else return
-    event.prevent_default()
-    if list_keys.item_after(move, from, draft.beats, :wrap, _ => true) is some(beat) {
-      Window.focus("beat-{beat}")
-    }
-  }
-
   <div class="beats" role="group" aria-label="Taps">
     for beat in 0..draft.beats {
       <button
@@ -108,7 +99,9 @@ view Beats(draft: Draft) {
         aria-pressed={draft.taps.has(Size(beat))}
         aria-disabled={beat == 0}
         on.click={game.set_draft(switched(draft, beat))}
-        on.keydown={steer(event, beat)}
+        on.keydown={
+          if keys.steer(event, beat, draft.beats) is some(to) { Window.focus("beat-{to}") }
+        }
       >
         "{beat + 1}"
       </button>
