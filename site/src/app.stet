@@ -14,15 +14,16 @@ import ./keys
 import ./notices { Notices }
 import ./sharing { BrowserCopier, Copier }
 import ./stage { Stage }
+import ./store
 import ./studio { Studio }
 
 with Copier = BrowserCopier {}
 
 // Only save writes to storage. What it writes is only tested.
-claim never uses Storage.set except [game.save]
+claim never uses Storage.set except [store.save]
 
 // A guest is removed only once the player has agreed.
-claim before game.remove_guest(_) { dialog.confirm returned true }
+claim before store.remove_guest(_) { dialog.confirm returned true }
 
 view Page() {
   var listener = shortcuts.Listener()

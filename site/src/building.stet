@@ -5,6 +5,7 @@ import ./going
 import ./keepsakes { Portrait, SmallRose, Star }
 import ./looks { Look }
 import ./neighbors { Floor, floors, living_on }
+import ./store
 import ./tempo
 import ./words
 
@@ -29,8 +30,8 @@ view StudioDoor() {
 }
 
 view Attic() {
-  live met = game.progress.lodgers_met
-  live is_marked = game.progress.is_half_played(game.progress.attic())
+  live met = store.progress.lodgers_met
+  live is_marked = store.progress.is_half_played(store.progress.attic())
 
   <button
     class="plain attic"
@@ -50,9 +51,9 @@ view Attic() {
 
 view Storey(floor: Floor) {
   live neighbor = living_on(floor)
-  live finished = game.progress.finished_round(floor)
-  live has_star = game.progress.has_star(floor)
-  live is_marked = game.progress.is_half_played(:floor(floor))
+  live finished = store.progress.finished_round(floor)
+  live has_star = store.progress.has_star(floor)
+  live is_marked = store.progress.is_half_played(:floor(floor))
   live standing = words.standing(@finished is not none, @has_star)
 
   <button

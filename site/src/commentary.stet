@@ -2,6 +2,7 @@
 import icons { Icon }
 import ./game
 import ./going
+import ./store
 import ./words
 
 pub view Commentary() {
@@ -11,7 +12,7 @@ pub view Commentary() {
   >
     <p role="status">
       {words.commentary(game.round, game.remark, game.neighbor.name)}
-      if game.status == :complete { {words.praise(game.flat, game.is_flawless, game.progress)} }
+      if game.status == :complete { {words.praise(game.flat, game.is_flawless, store.progress)} }
     </p>
     if game.status == :complete {
       <button class="primary" on.click={going.onward(:button)}>

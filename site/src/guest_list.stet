@@ -1,10 +1,10 @@
 // The studio's list of guests.
 import ./bookmark { Bookmark }
 import ./dialogs
-import ./game
 import ./going
 import ./guests { Guest, dancer_of }
 import ./keepsakes { Portrait, SmallRose, Star }
+import ./store
 import ./words
 
 action ask_to_remove(guest: Guest) {
@@ -17,11 +17,11 @@ action ask_to_remove(guest: Guest) {
     decline: "Keep",
   )
 
-  if is_agreed { game.remove_guest(guest) }
+  if is_agreed { store.remove_guest(guest) }
 }
 
 pub view GuestList() {
-  live guests = game.progress.guests.newest_first()
+  live guests = store.progress.guests.newest_first()
 
   <section aria-label="Guests" tabindex="-1">
     <h3>"Guests"</h3>
@@ -36,9 +36,9 @@ pub view GuestList() {
 
 view Entry(guest: Guest, place: Int) {
   live dancer = dancer_of(guest)
-  live finished = game.progress.guests.finished_round(guest)
-  live has_star = game.progress.guests.has_star(guest)
-  live is_marked = game.progress.is_half_played(:guest(guest))
+  live finished = store.progress.guests.finished_round(guest)
+  live has_star = store.progress.guests.has_star(guest)
+  live is_marked = store.progress.is_half_played(:guest(guest))
   live standing = words.standing(@finished is not none, @has_star)
 
   <li>

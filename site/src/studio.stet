@@ -4,17 +4,17 @@ import ./drafts {
   BarLength, Draft, longest_bar, mending, moved, resized, shortest_bar, switched, verdict_on,
 }
 import ./focus { studio_id }
-import ./game
 import ./going
 import ./guest_list { GuestList }
 import ./guests { Guest }
 import ./keys
 import ./notices { Notices }
 import ./settling
+import ./store
 import ./words
 
 pub view Studio() {
-  live draft = game.progress.draft
+  live draft = store.progress.draft
 
   <div class="studio">
     <hgroup>
@@ -52,7 +52,7 @@ view Length(draft: Draft) {
 
   fn resize(beats: BarLength) {
     @sliding_at = none
-    game.set_draft(resized(draft, beats))
+    store.set_draft(resized(draft, beats))
   }
 
   <div class="length">
@@ -98,7 +98,7 @@ view Beats(draft: Draft) {
         aria-label="Beat {beat + 1}"
         aria-pressed={draft.taps.has(Size(beat))}
         aria-disabled={beat == 0}
-        on.click={game.set_draft(switched(draft, beat))}
+        on.click={store.set_draft(switched(draft, beat))}
         on.keydown={
           if keys.steer(event, beat, draft.beats) is some(to) { Window.focus("beat-{to}") }
         }
@@ -125,7 +125,7 @@ view Judgment(draft: Draft) {
     if @mend is some(move) {
       <button
         on.click={
-          game.set_draft(moved(draft, move))
+          store.set_draft(moved(draft, move))
           Window.focus("play")
         }
       >
