@@ -78,7 +78,7 @@ pub fn verdict_on(draft: Draft) -> Verdict {
 pub fn is_playable(draft: Draft) -> Bool { verdict_on(draft) is :playable(_) }
 
 // The studio says that a figure fills its bar exactly when it can, in 2 to 8 knocks. The one
-// exception is the ticket's own: a lone tap is asked for another, though it could fill a short bar.
+// exception is a lone tap, which is asked for another, though it could fill a short bar.
 pub proof fn verdict_is_true(draft: Draft, knocks: [Int]) {
   claim if draft.taps.size > 1 and fills(draft, knocks) and 2 <= knocks.size <= 8 {
     verdict_on(draft) == :playable(knocks.size)

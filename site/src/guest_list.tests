@@ -99,7 +99,8 @@ test "Play and Remove in a tab that missed another's save don't write over it" {
   expect guests_listed(tab).count(name => name.ends_with("★")) == 1
 }
 
-// A plain model of the ticket's list, which shares none of the game's code. Both bars have 4 beats.
+// A plain model of the list as README.md gives it, which shares none of the game's code. Both bars
+// have 4 beats.
 table Visitor | name: Str      | taps: Str | second_knock: Int {
   pair        | "Otto Buffalo" | "1,2"     | 3
   spaced      | "Juno Scuff"   | "1,3"     | 2

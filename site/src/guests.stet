@@ -1,8 +1,8 @@
 // A guest dances a figure from the studio, and is known by that figure alone.
 import random
 import ./drafts { Draft, is_playable }
-import ./lodgers { pick, pick_look }
 import ./neighbors { Neighbor }
+import ./picking { pick, pick_look }
 import ./round { Round }
 
 // Nothing can make a guest of a figure that the studio would refuse, not even a link or a save.

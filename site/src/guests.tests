@@ -1,5 +1,6 @@
 import test_tabs { css, open_tab }
 import ./drafts { drafted }
+import ./looks { Look }
 import ./playing {
   bar, beats_with, follow_hints, go_to, guests_listed, heading, knock, make_up, play_figure, said,
   visit_guest,
@@ -12,7 +13,9 @@ pub fn guest_with(beats: Size, taps: [Size]) -> Guest {
 
 test "a figure's guest keeps its name and looks, from one build to the next too" {
   dancer = dancer_of(guest_with(18, [1, 5, 9]))
-  expect (dancer.name, dancer.look.hat, dancer.look.wall_hue) == ("Femi Riff", :bun, 4)
+  expect dancer.name == "Femi Riff"
+  expect dancer.look
+    == Look { hat: :bun, outfit: :skirt, skin: :brown, furniture: :books, wall_hue: 4 }
   expect dancer_of(guest_with(8, [1, 5])).name != dancer_of(guest_with(16, [1, 5])).name
 }
 
@@ -23,7 +26,7 @@ test "a guest dances the figure, and its way on leads to the studio" with test_t
   knock(tab, [1, 2, 7, 8, 13, 14])
   expect tab.texts(css(".bead")).join("") == "ABEFABCDABCDEFCDEF"
   expect said(tab) == "Every beat, once. The whole building is dancing! That earns a star."
-  expect tab.count(css(".party .guest")) == 12
+  expect tab.count(css(".party .reveler")) == 12
   if each(true, false) { tab.click("Back to the studio") } else { tab.press("n") }
   expect heading(tab) == "The studio" and tab.is_focused(css("main h2"))
   expect tab.count(css("nav .finished")) == 0

@@ -1,7 +1,7 @@
 // The attic has a new lodger for every visit, whose figure is made up on the spot.
 import random
-import ./looks { Furniture, Hat, Look, Outfit, Skin }
 import ./neighbors { Neighbor }
+import ./picking { pick, pick_look }
 import ./seeds { seeds }
 
 const titles: List<Text> = ["Aunt", "Doctor", "Cousin", "Maestro", "Sergeant", "Young", "Old"]
@@ -24,20 +24,4 @@ pub fn lodger(visit: Int) -> Neighbor {
     look: pick_look(edit rng),
     round,
   }
-}
-
-pub fn pick_look(edit rng: random.Rng) -> Look {
-  Look {
-    hat: pick(edit rng, Hat.all),
-    outfit: pick(edit rng, Outfit.all),
-    skin: pick(edit rng, Skin.all),
-    furniture: pick(edit rng, Furniture.all),
-    wall_hue: rng.below(360),
-  }
-}
-
-pub fn pick<T: Copy>(edit rng: random.Rng, choices: [T]) -> T {
-  require not choices.is_empty()
-
-  choices[rng.below(choices.size)]
 }

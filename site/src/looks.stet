@@ -1,4 +1,5 @@
-// What the people and their rooms look like.
+// What the people and their rooms look like. picking.stet chooses among these cases by position, so
+// adding, removing or reordering one alters how the guests and lodgers look.
 
 pub type Hat =
   | propeller

@@ -59,38 +59,38 @@ view Beads(layout: Layout, curl: F64) {
 }
 
 view Crowd(layout: Layout) {
-  live guests = guest_list()
+  live revelers = everyone()
 
   // A narrow roof has two rows, and the back one is drawn first.
   for row in 0..2 {
-    for place, look in @guests key place {
+    for place, look in @revelers key place {
       if place % 2 != row { continue }
-      x = layout.margin() + layout.bar_width() * (F64(place) + 0.5) / F64(@guests.size)
+      x = layout.margin() + layout.bar_width() * (F64(place) + 0.5) / F64(@revelers.size)
       y = if layout.is_narrow { 420.0 + 42.0 * F64(row) } else { 444.0 + 12.0 * F64(row) }
       <g transform="translate({x} {y}) scale({if layout.is_narrow { 0.75 } else { 0.95 }})">
-        <Guest look={look} voice={place % game.round.knocks.size}/>
+        <Reveler look={look} voice={place % game.round.knocks.size}/>
       </g>
     }
   }
 }
 
 // Everyone comes, and the player is in the middle.
-fn guest_list() -> List<Look> {
-  var guests = floors().map(floor => living_on(floor).look)
-  if game.flat is not :floor(_) { guests.push(game.neighbor.look) }
-  guests.insert(guests.size / 2, looks.player)
-  guests
+fn everyone() -> List<Look> {
+  var revelers = floors().map(floor => living_on(floor).look)
+  if game.flat is not :floor(_) { revelers.push(game.neighbor.look) }
+  revelers.insert(revelers.size / 2, looks.player)
+  revelers
 }
 
-// Each guest takes one of the answers, and dances it on the spot.
-view Guest(look: Look, voice: Size) {
+// Each reveler takes one of the answers, and dances it on the spot.
+view Reveler(look: Look, voice: Size) {
   live step = if tempo.is_moving {
     step_at(game.round.figure, game.round.knocks[voice], tempo.position)
   } else {
     Step { position: 0.0, height: 0.0, pose: Pose { cheer: 1.0, kick: 0.5 } }
   }
 
-  <g class="guest voice-{voice}">
+  <g class="reveler voice-{voice}">
     <ellipse class="spotlight" rx="30" ry="6"/>
     <g transform="translate(0 {-36.0 * @step.height})">
       <Dancer look={look} pose={@step.pose.livened(tempo.position)}/>

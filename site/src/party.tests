@@ -13,7 +13,7 @@ test "a full bar becomes a rose with the same beats, and everyone dances" {
   expect tab.texts(css(".bead")).join("") == "ABCCDBBADDCA"
   expect beats_with(tab, ".party .petal.voice-0#") == [1, 8, 12]
   expect beats_with(tab, ".party .petal.voice-3#") == [5, 9, 10]
-  expect tab.count(css(".party .loop")) == 4 and tab.count(css(".guest")) == 11
+  expect tab.count(css(".party .loop")) == 4 and tab.count(css(".reveler")) == 11
 }
 
 test "the floor keeps the rose that was made there" {
@@ -59,12 +59,12 @@ test "the whole building can be played, and leads to the attic" {
   expect said(tab) == "Every beat, once. The whole building is dancing! Every window is lit."
   tab.click("Meet a lodger")
   follow_hints(tab)
-  expect tab.count(css(".guest")) == 12
+  expect tab.count(css(".reveler")) == 12
   tab.click("Meet a lodger")
   expect heading(tab).ends_with("Lodger 2")
 }
 
-test "each answer's loop starts at its own knock, and its guests leap for its own taps" {
+test "each answer's loop starts at its own knock, and its revelers leap for its own taps" {
   tab = open_tab("/")
   knock(tab, [6, 2, 4])
 
@@ -74,7 +74,7 @@ test "each answer's loop starts at its own knock, and its guests leap for its ow
 
   // The light is about to reach the middle of beat 4, which belongs to the third answer.
   wait(1760ms)
-  in_the_air = ".guest.voice-# > g:not([transform='translate(0 0)'])"
+  in_the_air = ".reveler.voice-# > g:not([transform='translate(0 0)'])"
   expect tab.count(css(in_the_air.replace("#", "2"))) == 3
   expect tab.count(css(in_the_air.replace("#", "0"))) == 0
 }
