@@ -14,6 +14,15 @@
   --dim: #b9b0d0;
   --gold: #ffcb5c;
   --alarm: #ff5d5d;
+  --panel: #241f45;
+  --message: #ffffff0d;
+  --button-fill: #2c2650;
+  /* A button or a row that's under the mouse, or a button on a panel. */
+  --raised: #3b3468;
+  /* What leads on: a full bar's message, a figure that can be played, and the broom's buttons. */
+  --inviting: #43307a;
+  --empty-beat: #3d3560;
+  --open-window: #6a68a8;
   --font-heading: "Iowan Old Style", "Palatino Linotype", Palatino, Georgia, "Liberation Serif", serif;
   --radius: 10px;
 }
@@ -37,7 +46,7 @@ h1, h2 { font-family: var(--font-heading) }
 
 dialog {
   --border: #4a4277;
-  background: #241f45;
+  background: var(--panel);
   color: var(--cream);
 }
 

@@ -37,10 +37,10 @@ hgroup { flex-grow: 1 }
 
 .share {
   flex: none;
-  background: #2c2650;
+  background: var(--button-fill);
 }
 
-.share:hover { background: #3b3468 }
+.share:hover { background: var(--raised) }
 
 .score {
   display: flex;

@@ -71,7 +71,7 @@ button[aria-current=true] { background-color: #874563 }
 }
 
 [aria-current=true] :global(.tenant), .finished :global(.tenant) { opacity: 1 }
-[aria-current=true] .casement { background: #6a68a8 }
+[aria-current=true] .casement { background: var(--open-window) }
 
 .finished .casement {
   background: #e89b3f;

@@ -6,7 +6,7 @@
   min-height: 52px;
   padding: 4px 4px 4px 16px;
   border-radius: var(--radius);
-  background: #ffffff0d;
+  background: var(--message);
 }
 
 p {
@@ -22,7 +22,7 @@ button {
 
 .clash { background: #5e4020 }
 .is-dead_end { background: #6b2038 }
-.is-complete { background: #43307a }
+.is-complete { background: var(--inviting) }
 
 @variant narrow {
   .commentary {

@@ -9,8 +9,8 @@
 button { touch-action: manipulation }
 
 .controls > button { min-height: 44px }
-.controls > :not(.primary, .urged) { background: #2c2650 }
-.controls > button:not(.primary, .urged):enabled:hover { background: #3b3468 }
+.controls > :not(.primary, .urged) { background: var(--button-fill) }
+.controls > button:not(.primary, .urged):enabled:hover { background: var(--raised) }
 .segmented [aria-pressed=true] { background: var(--night) }
 .primary { min-width: 10rem }
 .segmented { margin-inline-start: auto }
@@ -57,7 +57,7 @@ kbd {
     flex: 1;
     min-height: 48px;
     padding-inline: 8px;
-    background: #43307a;
+    background: var(--inviting);
     white-space: normal;
   }
 }

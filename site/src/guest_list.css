@@ -24,7 +24,7 @@ li {
   justify-content: end;
   margin: 0;
   border-radius: var(--radius);
-  background: #241f45;
+  background: var(--panel);
 }
 
 .entry {
@@ -41,11 +41,11 @@ li {
   white-space: normal;
 }
 
-.entry:hover { background: #3b3468 }
+.entry:hover { background: var(--raised) }
 
 .likeness {
   width: 34px;
-  background: #6a68a8;
+  background: var(--open-window);
 }
 
 .about { flex: 1 }

@@ -31,5 +31,5 @@ text {
   text-anchor: end;
 }
 
-rect { fill: #3d3560 }
+rect { fill: var(--empty-beat) }
 .tap { fill: var(--voice) }

@@ -20,7 +20,7 @@ hgroup p { color: var(--dim) }
 section {
   padding: 16px;
   border-radius: 14px;
-  background: #241f45;
+  background: var(--panel);
 }
 
 button { touch-action: manipulation }
@@ -48,7 +48,7 @@ button { touch-action: manipulation }
   height: 44px;
 }
 
-.length button, .verdict button:not(.primary) { background: #3b3468 }
+.length button, .verdict button:not(.primary) { background: var(--raised) }
 
 .beats {
   display: grid;
@@ -60,7 +60,7 @@ button { touch-action: manipulation }
   height: 52px;
   padding: 0;
   border-radius: var(--radius);
-  background: #3d3560;
+  background: var(--empty-beat);
   color: var(--dim);
   text-align: center;
 }
@@ -83,7 +83,7 @@ button { touch-action: manipulation }
   min-height: 52px;
   padding: 4px 4px 4px 16px;
   border-radius: var(--radius);
-  background: #ffffff0d;
+  background: var(--message);
   font-size: 1.05rem;
 }
 
@@ -92,7 +92,7 @@ button { touch-action: manipulation }
   white-space: normal;
 }
 
-.playable { background: #43307a }
+.playable { background: var(--inviting) }
 
 @variant narrow {
   section { padding: 12px }
