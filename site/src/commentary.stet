@@ -12,7 +12,9 @@ pub view Commentary() {
   >
     <p role="status">
       {words.commentary(game.round, game.remark, game.neighbor.name)}
-      if game.status == :complete { {words.praise(game.flat, game.is_flawless, store.progress)} }
+      if game.status == :complete {
+        {words.praise(game.flat, game.is_flawless, store.progress)}
+      }
     </p>
     if game.status == :complete {
       <button class="primary" on.click={going.onward(:button)}>

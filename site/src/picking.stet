@@ -1,6 +1,6 @@
-// The choices that make up a lodger or a guest. Neither's name or looks are saved, but are picked
-// again from a seed each time. So any change here, even to the order of the picks, alters how every
-// guest and lodger looks. A change to `pick` also renames them, and gives the lodgers other figures.
+// The choices that make up a lodger or a guest. Their names and looks aren't saved, but are picked
+// again from a seed each time. So any change here, even to the order of the picks, alters how they
+// all look. A change to `pick` also renames them, and gives the lodgers other figures.
 import random
 import ./looks { Furniture, Hat, Look, Outfit, Skin }
 
