@@ -1,9 +1,25 @@
 // Aiming and knocking with a mouse or a finger. A press that wasn't meant is in presses.tests.
 import test_tabs { css, open_tab, wait }
-import ./measuring { in_line_with, middle_of_beat, move_mouse, put_finger, slide_finger }
-import ./playing { aim, bar, beats_with, broom, wait_to_settle }
+import ./measuring { in_line_with, middle_of_beat, move_mouse, press, put_finger, slide_finger }
+import ./playing { aim, bar, beats_with, broom, heading, said, wait_to_settle }
 
 with test_tabs
+
+test "the first round in README.md goes as it's shown" {
+  tab = open_tab("/")
+  wait_to_settle()
+  for (beat, drawn, line) in [
+    (6, "A....A", "2 of 6 beats filled. 2 knocks to go."),
+    (4, "A..BBA", "4 of 6 beats filled. 1 knock to go."),
+    (2, "ACCBBA", "Every beat, once. The whole building is dancing! That earns a star."),
+  ] {
+    press(tab, :mouse, middle_of_beat(tab, beat))
+    expect bar(tab) == drawn and said(tab) == line
+  }
+
+  tab.click("On to floor 2")
+  expect heading(tab) == "Mrs. Okafor Floor 2"
+}
 
 test "a click knocks on the beat under it, and a double click knocks only once" {
   tab = open_tab("/")
